@@ -1,0 +1,2 @@
+# coresets
+Sets of processor cores for a kernel, and quick ways to choose among them.
