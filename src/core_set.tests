@@ -1,0 +1,45 @@
+fn listed(set: CoreSet) -> List<Core> { set.cores().list() }
+
+fn plain_list(is_in: fn(Core) -> Bool) -> List<Core> {
+  var cores = List<Core>()
+  for core in 0..max_cores {
+    if is_in(core) { cores.push(core) }
+  }
+
+  cores
+}
+
+test "each core has its own bit" {
+  expect CoreSet.of([0, 63, 64, 130, 255]).words == [(1 << 63) + 1, 1, 4, 1 << 63]
+  expect CoreSet.all().count() == 256 and CoreSet.empty().count() == 0
+}
+
+test "an empty set has no first core" {
+  expect CoreSet.empty().first() is none
+  expect CoreSet.empty().first_around(each(0, 100, 255)) is none
+}
+
+test "a range has both of its ends, wherever the words divide it" {
+  first = each(0, 1, 63, 64, 127, 128, 191, 192, 255)
+  last = each(0, 62, 63, 64, 127, 128, 191, 192, 254, 255)
+  expect listed(CoreSet.range(first, last)) == plain_list(core => first <= core <= last)
+}
+
+test "sets combine as lists do" (a: List<Core>, b: List<Core>) {
+  (left, right) = (CoreSet.of(a), CoreSet.of(b))
+  expect listed(left.union(right)) == plain_list(core => a.has(core) or b.has(core))
+  expect listed(left.intersection(right)) == plain_list(core => a.has(core) and b.has(core))
+  expect listed(left.without(right)) == plain_list(core => a.has(core) and not b.has(core))
+  expect left.has_all(right) == b.all(core => a.has(core))
+  expect left.is_empty() == a.is_empty()
+}
+
+test "a set counts and lists the cores that it has" (set: CoreSet) {
+  cores = plain_list(core => set.has(core))
+  expect listed(set) == cores and set.count() == cores.size
+}
+
+test "a scan goes up from its start, and then wraps round" (cores: List<Core>, start: Core) {
+  expected = cores.filter(core => core >= start).min() else cores.min()
+  expect CoreSet.of(cores).first_around(start) == expected
+}
