@@ -12,3 +12,4 @@ pub const max_cores = core_set.max_cores
 
 pub type Core = core_set.Core
 pub type CoreSet = core_set.CoreSet
+pub type ParseError = core_set.ParseError

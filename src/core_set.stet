@@ -1,5 +1,7 @@
 // A set of cores in four words. Core n is bit n % 64 of word n / 64.
 
+part range_list
+
 pub const max_cores = 256
 
 pub type Core = Int where 0 <= it < max_cores

@@ -43,3 +43,38 @@ test "a scan goes up from its start, and then wraps round" (cores: List<Core>, s
   expected = cores.filter(core => core >= start).min() else cores.min()
   expect CoreSet.of(cores).first_around(start) == expected
 }
+
+expect CoreSet.parse("0-3,8,10-11") == CoreSet.of([0, 1, 2, 3, 8, 10, 11])
+expect CoreSet.parse("9, 2 - 4 ,3-3,007\n") == CoreSet.of([2, 3, 4, 7, 9])
+expect CoreSet.parse("0-255") == CoreSet.all()
+expect CoreSet.parse("").is_empty() and CoreSet.parse(" \n").is_empty()
+
+test "a bad list is refused, with the place of its fault" {
+  expect CoreSet.parse(each(",", "-1", "+1", "x", "1 2", "0x1", "1.0")) fails :not_a_number(0)
+  expect CoreSet.parse(each("1,", "1,,2", "1-", "1--2", "1-2-3")) fails :not_a_number(2)
+  expect CoreSet.parse(each("0,256", "0-256", "0,99999999999999999999")) fails :core_too_high(2)
+  expect CoreSet.parse("0-3,9-8") fails :backwards_range(4)
+}
+
+expect "{CoreSet.of([0, 1, 2, 3, 8, 10, 11])}" == "0-3,8,10-11"
+expect "{CoreSet.of([63, 64, 127, 129, 255])}" == "63-64,127,129,255"
+expect "{CoreSet.all()}" == "0-255" and "{CoreSet.empty()}" == ""
+
+test "a printed set parses back to the same bits" (set: CoreSet) {
+  expect CoreSet.parse("{set}") == set
+}
+
+test "every range, and everything outside it, prints and parses back" {
+  for first in 0..max_cores {
+    for last in first..max_cores {
+      range = CoreSet.range(first, last)
+      expect "{range}" == if first == last { "{first}" } else { "{first}-{last}" }
+      for set in [range, CoreSet.all().without(range)] { expect CoreSet.parse("{set}") == set }
+    }
+  }
+}
+
+test "any bytes are refused, or else give a set that prints and parses back" (bytes: List<u8>) {
+  set = CoreSet.parse(bytes) catch _ { return }
+  expect CoreSet.parse("{set}") == set
+}
