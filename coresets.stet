@@ -5,11 +5,15 @@ pub module
 must only panic explicitly
 
 import ./src/core_set
-
-pub type Cores = core_set.Cores
+import ./src/layout
 
 pub const max_cores = core_set.max_cores
 
 pub type Core = core_set.Core
 pub type CoreSet = core_set.CoreSet
+pub type Cores = core_set.Cores
 pub type ParseError = core_set.ParseError
+
+pub type Layout = layout.Layout
+pub type LayoutError = layout.LayoutError
+pub type Distance = layout.Distance

@@ -1,0 +1,175 @@
+// Which of a machine's cores are siblings, share a cache, or share a memory group. It's worked out
+// once, so that choosing a core only has to look up a mask.
+
+import ./core_set { Core, CoreSet, max_cores }
+
+// How far one core is from another, nearest first.
+pub table Distance | rank: Int {
+  same_core        | 0
+  sibling          | 1
+  cache            | 2
+  memory_group     | 3
+  remote           | 4
+}
+
+pub type LayoutError =
+  | no_cores
+  | too_many_cores
+  | listed_twice(Core)
+  | no_cache(Core)
+  | no_memory_group(Core)
+  | split_siblings(Core)
+
+pub LayoutError is Shown {
+  fn text(self) -> Text {
+    match self {
+      :no_cores => "the layout has no cores"
+      :too_many_cores => "the layout has more than {max_cores} cores"
+      :listed_twice(core) => "core {core} is in two sets of the same list"
+      :no_cache(core) => "core {core} isn't in any cache"
+      :no_memory_group(core) => "core {core} isn't in any memory group"
+      :split_siblings(core) => "core {core}'s siblings don't all share its cache and memory group"
+    }
+  }
+}
+
+// Each list has a set for every core number, which includes that core. For a number that the
+// machine doesn't have, the set is that core alone.
+pub type Layout {
+  pub readonly cores: CoreSet,
+  siblings: List<CoreSet>,
+  caches: List<CoreSet>,
+  memory_groups: List<CoreSet>,
+} where siblings.size == max_cores and caches.size == max_cores and memory_groups.size == max_cores
+  claim every core in 0..max_cores {
+    @siblings[core].has(core)
+      and @caches[core].has_all(@siblings[core])
+      and @memory_groups[core].has_all(@siblings[core])
+  }
+
+// Each core has to be in one cache and one memory group. A core with no sibling can be left out of
+// siblings. A cache may span memory groups, as it does on some real chips.
+pub fn Layout.new(siblings: [CoreSet], caches: [CoreSet], memory_groups: [CoreSet]) -> Layout
+    fails LayoutError {
+  claim if succeeds {
+    every core in 0..max_cores {
+      result.cores.has(core) == (any set in caches { set.has(core) })
+        and is_listed_as(core, siblings, result.siblings_of(core))
+        and is_listed_as(core, caches, result.cache_of(core))
+        and is_listed_as(core, memory_groups, result.memory_group_of(core))
+    }
+  }
+
+  (paired, siblings_of) = index_by_core(siblings)
+  (cached, cache_of) = index_by_core(caches)
+  (grouped, memory_group_of) = index_by_core(memory_groups)
+
+  cores = paired.union(cached).union(grouped)
+  if cores.is_empty() { fail :no_cores }
+  if cores.without(cached).first() is some(core) { fail :no_cache(core) }
+  if cores.without(grouped).first() is some(core) { fail :no_memory_group(core) }
+
+  // Siblings are tried first, so one in another cache would be chosen over a core in this one.
+  for core in 0..max_cores {
+    shared_by_both = cache_of[core].intersection(memory_group_of[core])
+    if not shared_by_both.has_all(siblings_of[core]) { fail :split_siblings(core) }
+  }
+
+  Layout { cores, siblings: siblings_of, caches: cache_of, memory_groups: memory_group_of }
+}
+
+// Returns all the cores of the sets, and for each core number, the set that it's in.
+fn index_by_core(sets: [CoreSet]) -> (CoreSet, List<CoreSet>) fails LayoutError {
+  claim if succeeds {
+    result.1.size == max_cores and every core in 0..max_cores {
+      result.0.has(core) == (any set in sets { set.has(core) })
+        and is_listed_as(core, sets, result.1[core])
+    }
+  }
+
+  var seen = CoreSet.empty(), set_of = List<CoreSet>()
+  for at, set in sets {
+    invariant every core in 0..max_cores {
+      seen.has(core) == any i in 0..at { sets[i].has(core) }
+    }
+
+    invariant every core in 0..max_cores {
+      every i in 0..at {
+        every j in 0..at { i == j or not (sets[i].has(core) and sets[j].has(core)) }
+      }
+    }
+
+    if seen.intersection(set).first() is some(core) { fail :listed_twice(core) }
+    seen = seen.union(set)
+  }
+
+  for core in 0..max_cores {
+    invariant set_of.size == core
+      and every done in 0..core { is_listed_as(done, sets, set_of[done]) }
+
+    set_of.push(sets.first_where(set => set.has(core)) else CoreSet.range(core, core))
+  }
+
+  (seen, set_of)
+}
+
+// Whether found is the one of the sets that has this core, or else the core alone.
+spec fn is_listed_as(core: Core, sets: [CoreSet], found: CoreSet) -> Bool {
+  if any set in sets { set.has(core) } {
+    found.has(core) and every set in sets { not set.has(core) or set == found }
+  } else {
+    every other in 0..max_cores { found.has(other) == (other == core) }
+  }
+}
+
+// A machine whose parts are all alike. Its cores are numbered in order, so siblings are adjacent.
+pub fn Layout.regular(
+  memory_groups: Int,
+  caches_per_group: Int,
+  physical_cores_per_cache: Int,
+  siblings_per_physical_core: Int,
+) -> Layout fails LayoutError {
+  cache_size = cores_in(physical_cores_per_cache, siblings_per_physical_core)
+  group_size = cores_in(caches_per_group, cache_size)
+  total = cores_in(memory_groups, group_size)
+  Layout.new(
+    blocks(total, siblings_per_physical_core),
+    blocks(total, cache_size),
+    blocks(total, group_size),
+  )
+}
+
+type CoreCount = Int where 1 <= it <= max_cores
+
+fn cores_in(parts: Int, cores_per_part: Int) -> CoreCount {
+  if parts < 1 or cores_per_part < 1 { fail LayoutError.no_cores }
+  product = parts.checked_mul(cores_per_part) else fail LayoutError.too_many_cores
+  CoreCount.of(product) else fail LayoutError.too_many_cores
+}
+
+fn blocks(total: CoreCount, size: Int) -> List<CoreSet> {
+  require size >= 1
+
+  var sets = List<CoreSet>(), first = 0
+  while size <= total - first {
+    sets.push(CoreSet.range(first, first + size - 1))
+    first += size
+  }
+
+  sets
+}
+
+pub fn Layout.siblings_of(self, core: Core) -> CoreSet { @siblings[core] }
+
+pub fn Layout.cache_of(self, core: Core) -> CoreSet { @caches[core] }
+
+pub fn Layout.memory_group_of(self, core: Core) -> CoreSet { @memory_groups[core] }
+
+// The nearest thing that two cores share.
+pub fn Layout.distance(self, from: Core, to: Core) -> Distance {
+  if from == to { return :same_core }
+  if @siblings_of(from).has(to) { return :sibling }
+  if @cache_of(from).has(to) { return :cache }
+  if @memory_group_of(from).has(to) { return :memory_group }
+  :remote
+}

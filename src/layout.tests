@@ -1,0 +1,46 @@
+import ./core_set { CoreSet }
+
+fn sets(lists: Str) -> List<CoreSet> { lists.words().map(list => CoreSet.parse(list)) }
+
+fn layout(siblings: Str, caches: Str, memory_groups: Str) -> Layout {
+  Layout.new(sets(siblings), sets(caches), sets(memory_groups))
+}
+
+test "a regular layout numbers its cores in order" {
+  machine = Layout.regular(2, 2, 3, 2)
+  expect "{machine.cores}" == "0-23" and "{machine.siblings_of(9)}" == "8-9"
+  expect "{machine.cache_of(9)}" == "6-11" and "{machine.memory_group_of(9)}" == "0-11"
+  expect [9, 8, 6, 0, 12].map(core => machine.distance(9, core)) == Distance.all
+}
+
+test "a regular layout has from 1 to 256 cores" {
+  expect "{Layout.regular(1, 1, 1, 1).cores}" == "0"
+  expect Layout.regular(each(0, -2), 1, each(1, -2), 1) fails :no_cores
+  expect Layout.regular(4, 4, 8, 2).cores == CoreSet.all()
+  expect Layout.regular(256, 1, 1, 1).cores == CoreSet.all()
+  expect Layout.regular(1, 1, 257, 1) fails :too_many_cores
+  expect Layout.regular(each(2, Int.max_value()), 1, 1, each(129, 1 << 62)) fails :too_many_cores
+}
+
+test "a layout can have gaps, distant siblings and cores with no sibling" {
+  machine = layout("0,128 1,129", "0-1,128-129 200-203", "0-1,128-129,200-203")
+  expect "{machine.cores}" == "0-1,128-129,200-203" and "{machine.siblings_of(200)}" == "200"
+  expect machine.distance(0, 128) == :sibling and machine.distance(0, 1) == :cache
+  expect machine.distance(0, 200) == :memory_group and machine.distance(0, 2) == :remote
+}
+
+test "a cache may span memory groups" {
+  expect layout("", "0-3", "0-1 2-3").distance(0, 3) == :cache
+}
+
+test "a layout that contradicts itself is refused" {
+  expect layout("", "", "") fails :no_cores
+  expect layout("0-1 1-2", "0-3", "0-3") fails :listed_twice(1)
+  expect layout("", "0-2 2-3", "0-3") fails :listed_twice(2)
+  expect layout("", "0-3", "0-3 3") fails :listed_twice(3)
+  expect layout("", "0-2", "0-3") fails :no_cache(3)
+  expect layout("3-4", "0-3", "0-3") fails :no_cache(4)
+  expect layout("", "0-3", "1-3") fails :no_memory_group(0)
+  expect layout("1-2", "0-1 2-3", "0-3") fails :split_siblings(1)
+  expect layout("1-2", "0-3", "0-1 2-3") fails :split_siblings(1)
+}
