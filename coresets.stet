@@ -6,6 +6,7 @@ must only panic explicitly
 
 import ./src/core_set
 import ./src/layout
+import ./src/machine
 
 pub const max_cores = core_set.max_cores
 
@@ -17,3 +18,6 @@ pub type ParseError = core_set.ParseError
 pub type Layout = layout.Layout
 pub type LayoutError = layout.LayoutError
 pub type Distance = layout.Distance
+
+pub type Machine = machine.Machine
+pub type NoSuchCore = machine.NoSuchCore

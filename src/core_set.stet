@@ -85,6 +85,12 @@ pub fn CoreSet.without(self, other: CoreSet) -> CoreSet {
   @combine(other, (a, b) => a & ~b)
 }
 
+// The cores that are also in preferred, or the whole set if there are none.
+pub fn CoreSet.prefer(self, preferred: CoreSet) -> CoreSet {
+  both = @intersection(preferred)
+  if both.is_empty() { self } else { both }
+}
+
 inline fn CoreSet.combine(self, other: CoreSet, operation: fn(u64, u64) -> u64) -> CoreSet {
   CoreSet {
     words: [

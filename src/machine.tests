@@ -1,0 +1,61 @@
+import random
+import ./core_set { Core, CoreSet, max_cores }
+import ./layout { Layout }
+import ./plain { Plain, some_cores }
+
+fn set(list: Str) -> CoreSet { CoreSet.parse(list) }
+
+// Siblings are pairs. The caches are 0-3, 4-7, 8-11 and 12-15, and the memory groups 0-7 and 8-15.
+fn small_machine() -> Machine { Machine.new(Layout.regular(2, 2, 2, 2)) }
+
+// An irregular machine with some cores offline, and its plain twin.
+fn any_machine(edit rng: random.Rng) -> (Machine, Plain) {
+  var model = Plain.generate(edit rng)
+  var machine = Machine.new(model.layout())
+  offline = some_cores(edit rng).filter(core => core % 4 != 0)
+  machine.take_offline(CoreSet.of(offline))
+  model.online.retain(core => not offline.has(core))
+  (machine, model)
+}
+
+test "a task goes to its own core, a sibling, its cache, its memory group, and then anywhere" {
+  machine = small_machine()
+  idle_sets = ["0-15", "0-4,6-15", "0-3,7-15", "3,8-15", "8-15"]
+  chosen = idle_sets.map(idle => machine.nearest_idle(5, CoreSet.all(), set(idle)))
+  expect chosen == [5, 4, 7, 3, 8]
+}
+
+test "a nearer idle core is passed over if it's offline or not allowed" {
+  var machine = small_machine()
+  machine.take_offline(set("4-5"))
+  expect machine.nearest_idle(5, set("0-5,7"), CoreSet.all()) == 7
+  machine.bring_online(set("4"))
+  expect machine.nearest_idle(5, set("0-5,7"), CoreSet.all()) == 4
+}
+
+test "an empty choice is reported" {
+  var machine = small_machine()
+  machine.take_offline(set("2-3"))
+  expect machine.nearest(0, set(each("", "2-3", "16-255"))) is none
+  expect machine.nearest_idle(0, set("0-3"), set("2-15")) is none
+  machine.take_offline(CoreSet.all())
+  expect machine.nearest(0, CoreSet.all()) is none
+}
+
+test "a core that the machine doesn't have can't come online" {
+  var machine = small_machine()
+  machine.take_offline(set("15"))
+  expect machine.bring_online(set("15-16")) fails NoSuchCore { core: 16 }
+  expect machine.online == set("0-14")
+}
+
+test "the nearest core is the one that a plain search finds" (seed: u32) {
+  var rng = random.new(seed)
+  (machine, model) = any_machine(edit rng)
+  for _ in 0..10 {
+    (from, allowed, idle) = (Core(rng.below(max_cores)), some_cores(edit rng), some_cores(edit rng))
+    expect machine.nearest(from, CoreSet.of(allowed)) == model.nearest(from, allowed)
+    expect machine.nearest_idle(from, CoreSet.of(allowed), CoreSet.of(idle))
+      == model.nearest(from, allowed.filter(core => idle.has(core)))
+  }
+}

@@ -1,0 +1,76 @@
+// A plain model of a machine, which looks at one core at a time, and a generator of irregular ones.
+
+import random
+import ./core_set { Core, CoreSet, max_cores }
+import ./layout { Layout }
+
+// Cores are siblings if all three labels agree.
+pub data Place { memory_group: Int, cache: Int, physical: Int }
+
+// A core that the machine doesn't have has no place.
+pub data Plain { places: List<Place?>, online: List<Core> }
+
+// Picks cores at one of several densities, from nearly none to all.
+pub fn some_cores(edit rng: random.Rng) -> List<Core> {
+  density = [2, 8, 32, 128, 240, 256][rng.below(6)]
+  var cores = List<Core>()
+  for core in 0..max_cores {
+    if rng.below(256) < density { cores.push(core) }
+  }
+
+  cores
+}
+
+// The cores are scattered, the sets differ in size, and on some machines caches span memory groups.
+pub fn Plain.generate(edit rng: random.Rng) -> Plain {
+  var cores = some_cores(edit rng), places = List<Place?>.filled(max_cores, none)
+  cores.push_unique(Core(rng.below(max_cores)))
+  (groups, caches, is_nested) = (1 + rng.below(5), 1 + rng.below(6), rng.below(4) > 0)
+  for core in cores {
+    memory_group = rng.below(groups)
+    cache = rng.below(caches) + if is_nested { memory_group * caches } else { 0 }
+    places[core] = Place { memory_group, cache, physical: rng.below(6) }
+  }
+
+  Plain { places, online: cores }
+}
+
+pub fn Plain.layout(self) -> Layout {
+  Layout.new(
+    @sets_by(place => place.memory_group * 10_000 + place.cache * 100 + place.physical),
+    @sets_by(place => place.cache),
+    @sets_by(place => place.memory_group),
+  )
+}
+
+fn Plain.sets_by(self, label: fn(Place) -> Int) -> List<CoreSet> {
+  var sets = Map<Int, CoreSet>()
+  for core in 0..max_cores {
+    if @places[core] is some(place) { sets.get_or_insert(label(place), CoreSet.empty()).add(core) }
+  }
+
+  sets.values()
+}
+
+pub fn Plain.usable(self, allowed: [Core]) -> List<Core> {
+  @online.filter(core => allowed.has(core)).sorted()
+}
+
+pub fn Plain.distance(self, from: Core, to: Core) -> Int {
+  if from == to { return 0 }
+  a = @places[from] else return 4
+  b = @places[to] else return 4
+  if a == b { return 1 }
+  if a.cache == b.cache { return 2 }
+  if a.memory_group == b.memory_group { 3 } else { 4 }
+}
+
+pub fn Plain.nearest(self, from: Core, allowed: [Core]) -> Core? {
+  @usable(allowed).min_by(core => {
+    (@distance(from, core), @is_in_other_group(from, core), (core - from).floor_mod(max_cores))
+  })
+}
+
+fn Plain.is_in_other_group(self, from: Core, to: Core) -> Bool {
+  @places[from]?.memory_group != @places[to]?.memory_group
+}
