@@ -1,6 +1,6 @@
 // A set of cores in four words. Core n is bit n % 64 of word n / 64.
 
-part range_list
+part range_list, proofs/counting
 
 pub const max_cores = 256
 
@@ -57,13 +57,17 @@ pub fn CoreSet.has(self, core: Core) -> Bool {
 
 pub fn CoreSet.add(edit self, core: Core) {
   claim every other in 0..max_cores { @has(other) == (other == core or (old self).has(other)) }
+  claim @count() == (old self).count() + Int(not (old self).has(core))
 
+  proof one_bit_counts_once(@words[core / 64], core % 64)
   @words[core / 64] |= u64(1) << (core % 64)
 }
 
 pub fn CoreSet.remove(edit self, core: Core) {
   claim every other in 0..max_cores { @has(other) == (other != core and (old self).has(other)) }
+  claim @count() == (old self).count() - Int((old self).has(core))
 
+  proof one_bit_counts_once(@words[core / 64], core % 64)
   @words[core / 64] &= ~(u64(1) << (core % 64))
 }
 

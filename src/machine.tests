@@ -59,3 +59,32 @@ test "the nearest core is the one that a plain search finds" (seed: u32) {
       == model.nearest(from, allowed.filter(core => idle.has(core)))
   }
 }
+
+test "a lost core is replaced by the nearest one that the set doesn't have" {
+  var machine = small_machine()
+  expect machine.remap(set("5,9")) == set("5,9")
+  machine.take_offline(set("5"))
+  expect machine.remap(set("5,9")) == set("4,9")
+  expect machine.remap(set("4-5")) == set("4,6")
+  expect machine.remap(set("4-7")) == set("0,4,6-7")
+  expect machine.remap(set("0-7")) == set("0-4,6-8")
+  expect machine.remap(set("5"), allowed: set("3,12")) == set("3")
+}
+
+test "a set shrinks when there's nothing to spare, and an empty one is reported" {
+  var machine = small_machine()
+  machine.take_offline(set("2-15"))
+  expect machine.remap(set("4-9")) == set("0-1")
+  expect machine.remap(set("0,200")) == set("0")
+  expect machine.remap(set(each("", "200"))) is none
+  expect machine.remap(set("0-3"), allowed: set("2-3")) is none
+}
+
+test "a remapped set is the one that a plain search finds" (seed: u32) {
+  var rng = random.new(seed)
+  (machine, model) = any_machine(edit rng)
+  (cores, allowed) = (some_cores(edit rng), some_cores(edit rng))
+  expected = model.remap(cores, allowed)
+  remapped = machine.remap(CoreSet.of(cores), CoreSet.of(allowed))
+  expect remapped == if expected.is_empty() { none } else { CoreSet.of(expected) }
+}

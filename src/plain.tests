@@ -74,3 +74,15 @@ pub fn Plain.nearest(self, from: Core, allowed: [Core]) -> Core? {
 fn Plain.is_in_other_group(self, from: Core, to: Core) -> Bool {
   @places[from]?.memory_group != @places[to]?.memory_group
 }
+
+// The lost cores take turns, lowest first.
+pub fn Plain.remap(self, cores: [Core], allowed: [Core]) -> List<Core> {
+  usable = @usable(allowed)
+  var remapped = cores.filter(core => usable.has(core))
+  for core in cores.sorted() {
+    if @places[core] is none or usable.has(core) { continue }
+    remapped.push(@nearest(core, usable.filter(other => not remapped.has(other))) else break)
+  }
+
+  remapped
+}
