@@ -89,6 +89,20 @@ pub fn CoreSet.without(self, other: CoreSet) -> CoreSet {
   @combine(other, (a, b) => a & ~b)
 }
 
+// The cores that are in just one of the two sets.
+pub fn CoreSet.toggled(self, other: CoreSet) -> CoreSet {
+  claim every core in 0..max_cores { result.has(core) == (@has(core) != other.has(core)) }
+
+  @combine(other, (a, b) => a ^ b)
+}
+
+// Every core number that isn't in the set.
+pub fn CoreSet.complement(self) -> CoreSet {
+  claim every core in 0..max_cores { result.has(core) != @has(core) }
+
+  CoreSet.all().without(self)
+}
+
 // The cores that are also in preferred, or the whole set if there are none.
 pub fn CoreSet.prefer(self, preferred: CoreSet) -> CoreSet {
   both = @intersection(preferred)

@@ -30,6 +30,8 @@ test "sets combine as lists do" (a: List<Core>, b: List<Core>) {
   expect listed(left.union(right)) == plain_list(core => a.has(core) or b.has(core))
   expect listed(left.intersection(right)) == plain_list(core => a.has(core) and b.has(core))
   expect listed(left.without(right)) == plain_list(core => a.has(core) and not b.has(core))
+  expect listed(left.toggled(right)) == plain_list(core => a.has(core) != b.has(core))
+  expect listed(left.complement()) == plain_list(core => not a.has(core))
   expect left.has_all(right) == b.all(core => a.has(core))
   expect left.is_empty() == a.is_empty()
 }

@@ -66,7 +66,7 @@ pub fn CoreSet.write(self, push: fn(Ascii)) {
 // The two ends of the lowest run of consecutive cores.
 fn CoreSet.first_run(self) -> (Core, Core)? {
   first = try @first()
-  gaps = CoreSet.all().without(below(first)).without(self)
+  gaps = @complement().without(below(first))
   (first, (gaps.first() else max_cores) - 1)
 }
 
