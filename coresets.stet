@@ -21,3 +21,4 @@ pub type Distance = layout.Distance
 
 pub type Machine = machine.Machine
 pub type NoSuchCore = machine.NoSuchCore
+pub type NoInterrupt = machine.NoInterrupt

@@ -21,6 +21,14 @@ pub fn CoreSet.all() -> CoreSet {
   CoreSet { words: [u64.max_value(); 4] }
 }
 
+pub fn CoreSet.only(core: Core) -> CoreSet {
+  claim every other in 0..max_cores { result.has(other) == (other == core) }
+
+  var set = CoreSet.empty()
+  set.add(core)
+  set
+}
+
 pub fn CoreSet.of(cores: [Core]) -> CoreSet {
   claim every core in 0..max_cores { result.has(core) == cores.has(core) }
 

@@ -107,7 +107,7 @@ fn index_by_core(sets: [CoreSet]) -> (CoreSet, List<CoreSet>) fails LayoutError 
     invariant set_of.size == core
       and every done in 0..core { is_listed_as(done, sets, set_of[done]) }
 
-    set_of.push(sets.first_where(set => set.has(core)) else CoreSet.range(core, core))
+    set_of.push(sets.first_where(set => set.has(core)) else CoreSet.only(core))
   }
 
   (seen, set_of)

@@ -1,9 +1,16 @@
 // A running machine: its layout, which of its cores are online, and the choices among those.
 
+part interrupts
+
 import ./core_set { Core, CoreSet, max_cores }
 import ./layout { Layout }
+import ./tally { Tally }
 
-pub type Machine { pub readonly layout: Layout, pub readonly online: CoreSet }
+pub type Machine {
+  pub readonly layout: Layout,
+  pub readonly online: CoreSet,
+  interrupts: InterruptCounts = InterruptCounts {},
+}
   claim @layout.cores.has_all(@online)
 
 pub data NoSuchCore { core: Core }
@@ -15,11 +22,13 @@ pub NoSuchCore is Shown {
 // Every core starts online.
 pub fn Machine.new(take layout: Layout) -> Machine {
   claim result.online == result.layout.cores
+  claim every core in 0..max_cores { result.interrupts_on(core) == 0 }
 
   online = layout.cores
   Machine { layout, online }
 }
 
+// Their interrupts are still counted until they're released.
 pub fn Machine.take_offline(edit self, cores: CoreSet) {
   claim never allocates
   claim @online == (old @online).without(cores)

@@ -88,3 +88,79 @@ test "a remapped set is the one that a plain search finds" (seed: u32) {
   remapped = machine.remap(CoreSet.of(cores), CoreSet.of(allowed))
   expect remapped == if expected.is_empty() { none } else { CoreSet.of(expected) }
 }
+
+fn assign(edit machine: Machine, count: Int, allowed: CoreSet = CoreSet.all()) -> List<Core> {
+  var chosen = List<Core>()
+  for _ in 0..count {
+    chosen.push(machine.assign_interrupt(allowed) else panic("a core is online"))
+  }
+
+  chosen
+}
+
+test "interrupts alternate between memory groups and caches, and use siblings last" {
+  var machine = small_machine()
+  expect assign(edit machine, 17) == [0, 8, 4, 12, 2, 10, 6, 14, 1, 9, 5, 13, 3, 11, 7, 15, 0]
+}
+
+test "on the largest regular machine, every level stays within one interrupt of even" {
+  var machine = Machine.new(Layout.regular(4, 4, 8, 2)), counts = List.filled(max_cores, 0)
+  for core in assign(edit machine, 600) {
+    counts[core] += 1
+    for size in [1, 2, 16, 64] {
+      totals = counts.chunks(size).map(chunk => chunk.sum())
+      expect totals.max() is some(most) and totals.all(total => total >= most - 1)
+    }
+  }
+}
+
+test "free interrupts avoid a core that pinned ones have loaded" {
+  var machine = small_machine()
+  expect assign(edit machine, 3, set("0")) == [0, 0, 0]
+  expect not assign(edit machine, 45).has(0)
+  for core in 0..16 { expect machine.interrupts_on(core) == 3 }
+}
+
+test "interrupts move off an offline core, and new ones fill it when it's back" {
+  var machine = small_machine()
+  _ = assign(edit machine, 32)
+  machine.take_offline(set("5"))
+  for _ in 0..2 { machine.release_interrupt(5) }
+  expect machine.release_interrupt(5) fails NoInterrupt { core: 5 }
+  expect machine.assign_interrupt(set(each("", "5", "16"))) is none
+  expect not assign(edit machine, 2).has(5)
+  machine.bring_online(set("5"))
+  expect assign(edit machine, 2) == [5, 5]
+}
+
+test "each interrupt goes where a plain search sends it, as cores come and go" (seed: u32) {
+  var rng = random.new(seed), assigned = List<Core>()
+  var (machine, model) = any_machine(edit rng)
+  allowed_sets = [some_cores(edit rng), copy some_cores(edit rng).first_items(6)]
+  for _ in 0..50 {
+    match rng.below(8) {
+      0 | 1 => if not assigned.is_empty() {
+        machine.release_interrupt(assigned.swap_remove(rng.below(assigned.size)))
+      }
+      2 => if rng.choice(assigned) is some(core) {
+        if model.online.has(core) {
+          machine.take_offline(CoreSet.only(core))
+          model.online.retain(other => other != core)
+        } else {
+          machine.bring_online(CoreSet.only(core))
+          model.online.push(core)
+        }
+      }
+      else => {
+        allowed = allowed_sets[rng.below(2)]
+        chosen = machine.assign_interrupt(CoreSet.of(allowed))
+        expect chosen == model.quietest(assigned, allowed)
+        if chosen is some(core) { assigned.push(core) }
+      }
+    }
+  }
+
+  for core in 0..max_cores {
+    expect machine.interrupts_on(core) == assigned.count(other => other == core)
+  }
+}

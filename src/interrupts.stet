@@ -1,0 +1,76 @@
+// Spreads interrupts over a machine's cores.
+
+part of machine
+
+// For each core, how many interrupts it has, and how many its whole set of siblings, its cache and
+// its memory group have.
+type InterruptCounts {
+  by_core: Tally = Tally.new(),
+  by_siblings: Tally = Tally.new(),
+  by_cache: Tally = Tally.new(),
+  by_memory_group: Tally = Tally.new(),
+}
+
+pub data NoInterrupt { core: Core }
+
+pub NoInterrupt is Shown {
+  fn text(self) -> Text { "core {@core} has no interrupt to release" }
+}
+
+pub fn Machine.interrupts_on(self, core: Core) -> Int {
+  claim result == @interrupts.by_core.count(core)
+
+  @interrupts.by_core.get(core)
+}
+
+// Gives an interrupt to the allowed, online core that has the fewest, and returns that core. A tie
+// goes to the quietest siblings, then memory group, then cache, and then the lowest number. It
+// returns none, and counts nothing, if no allowed core is online.
+pub fn Machine.assign_interrupt(edit self, allowed: CoreSet = CoreSet.all()) -> Core? {
+  claim never allocates
+  claim @online == old @online
+  claim if result is some(chosen) {
+    allowed.has(chosen) and @online.has(chosen) and every core in 0..max_cores {
+      if allowed.has(core) and @online.has(core) {
+        (old self).interrupts_on(chosen) <= (old self).interrupts_on(core)
+      }
+    }
+  } else {
+    every core in 0..max_cores { not (allowed.has(core) and @online.has(core)) }
+  }
+
+  claim every core in 0..max_cores {
+    @interrupts_on(core) == (old self).interrupts_on(core) + Int(result == some(core))
+  }
+
+  edit counts = @interrupts
+  var quietest = counts.by_core.lowest(allowed.intersection(@online))
+  quietest = counts.by_siblings.lowest(quietest)
+  quietest = counts.by_memory_group.lowest(quietest)
+  chosen = try counts.by_cache.lowest(quietest).first()
+
+  counts.by_core.increment(CoreSet.only(chosen))
+  counts.by_siblings.increment(@layout.siblings_of(chosen))
+  counts.by_cache.increment(@layout.cache_of(chosen))
+  counts.by_memory_group.increment(@layout.memory_group_of(chosen))
+  chosen
+}
+
+// Takes one interrupt off a core, which may be offline. To move one, release it and assign it
+// again.
+pub fn Machine.release_interrupt(edit self, core: Core) fails NoInterrupt {
+  claim never allocates
+  claim @online == old @online
+  claim fails == ((old self).interrupts_on(core) == 0)
+  claim every other in 0..max_cores {
+    @interrupts_on(other) == (old self).interrupts_on(other) - Int(succeeds and other == core)
+  }
+
+  if @interrupts_on(core) == 0 { fail NoInterrupt { core } }
+
+  edit counts = @interrupts
+  counts.by_core.decrement(CoreSet.only(core))
+  counts.by_siblings.decrement(@layout.siblings_of(core))
+  counts.by_cache.decrement(@layout.cache_of(core))
+  counts.by_memory_group.decrement(@layout.memory_group_of(core))
+}
