@@ -6,27 +6,34 @@ pub const max_cores = 256
 
 pub type Core = Int where 0 <= it < max_cores
 
-pub data CoreSet { words: [u64; 4] }
+// The words are fields, since an array is passed through memory and fields stay in registers.
+pub data CoreSet { word0: u64, word1: u64, word2: u64, word3: u64 }
+
+type WordIndex = Int where 0 <= it < 4
+
+inline fn from_words(word: fn(WordIndex) -> u64) -> CoreSet {
+  CoreSet { word0: word(0), word1: word(1), word2: word(2), word3: word(3) }
+}
+
+inline fn CoreSet.word(self, index: WordIndex) -> u64 { [@word0, @word1, @word2, @word3][index] }
 
 pub fn CoreSet.empty() -> CoreSet {
   claim every core in 0..max_cores { not result.has(core) }
 
-  CoreSet { words: [0; 4] }
+  from_words(_ => 0)
 }
 
 // Every core number, whether or not a machine has that core.
 pub fn CoreSet.all() -> CoreSet {
   claim every core in 0..max_cores { result.has(core) }
 
-  CoreSet { words: [u64.max_value(); 4] }
+  from_words(_ => u64.max_value())
 }
 
 pub fn CoreSet.only(core: Core) -> CoreSet {
   claim every other in 0..max_cores { result.has(other) == (other == core) }
 
-  var set = CoreSet.empty()
-  set.add(core)
-  set
+  from_words(index => ones_if(index == core / 64) & (u64(1) << (core % 64)))
 }
 
 pub fn CoreSet.of(cores: [Core]) -> CoreSet {
@@ -48,35 +55,39 @@ inline fn below(end: Int) -> CoreSet {
   require 0 <= end <= max_cores
   claim every core in 0..max_cores { result.has(core) == (core < end) }
 
-  CoreSet { words: [low_bits(end), low_bits(end - 64), low_bits(end - 128), low_bits(end - 192)] }
+  from_words(index => word_below(end, index))
 }
 
-inline fn low_bits(count: Int) -> u64 {
-  claim every bit in 0..64 { has_bit(result, bit) == (bit < count) }
+inline fn word_below(end: Int, index: WordIndex) -> u64 {
+  require 0 <= end <= max_cores
+  claim every bit in 0..64 { has_bit(result, bit) == (64 * index + bit < end) }
 
-  if count <= 0 { 0 } else if count >= 64 { u64.max_value() } else { (u64(1) << count) - 1 }
+  partial = (u64(1) << (end % 64)) - 1
+  ones_if(index < end / 64) | (ones_if(index == end / 64) & partial)
 }
+
+inline fn ones_if(condition: Bool) -> u64 { 0 -% u64(Int(condition)) }
 
 pub fn CoreSet.has(self, core: Core) -> Bool {
-  claim result == has_bit(@words[core / 64], core % 64)
+  claim result == has_bit(@word(core / 64), core % 64)
 
-  (@words[core / 64] >> (core % 64)) & 1 == 1
+  (@word(core / 64) >> (core % 64)) & 1 == 1
 }
 
 pub fn CoreSet.add(edit self, core: Core) {
   claim every other in 0..max_cores { @has(other) == (other == core or (old self).has(other)) }
   claim @count() == (old self).count() + Int(not (old self).has(core))
 
-  proof one_bit_counts_once(@words[core / 64], core % 64)
-  @words[core / 64] |= u64(1) << (core % 64)
+  proof one_core_counts_once(self, core)
+  self = @union(CoreSet.only(core))
 }
 
 pub fn CoreSet.remove(edit self, core: Core) {
   claim every other in 0..max_cores { @has(other) == (other != core and (old self).has(other)) }
   claim @count() == (old self).count() - Int((old self).has(core))
 
-  proof one_bit_counts_once(@words[core / 64], core % 64)
-  @words[core / 64] &= ~(u64(1) << (core % 64))
+  proof one_core_counts_once(self, core)
+  self = @without(CoreSet.only(core))
 }
 
 pub fn CoreSet.union(self, other: CoreSet) -> CoreSet {
@@ -118,20 +129,13 @@ pub fn CoreSet.prefer(self, preferred: CoreSet) -> CoreSet {
 }
 
 inline fn CoreSet.combine(self, other: CoreSet, operation: fn(u64, u64) -> u64) -> CoreSet {
-  CoreSet {
-    words: [
-      operation(@words[0], other.words[0]),
-      operation(@words[1], other.words[1]),
-      operation(@words[2], other.words[2]),
-      operation(@words[3], other.words[3]),
-    ],
-  }
+  from_words(index => operation(@word(index), other.word(index)))
 }
 
 pub fn CoreSet.is_empty(self) -> Bool {
   claim result == every core in 0..max_cores { not @has(core) }
 
-  (@words[0] | @words[1] | @words[2] | @words[3]) == 0
+  (@word0 | @word1 | @word2 | @word3) == 0
 }
 
 pub fn CoreSet.has_all(self, other: CoreSet) -> Bool {
@@ -141,7 +145,7 @@ pub fn CoreSet.has_all(self, other: CoreSet) -> Bool {
 }
 
 pub fn CoreSet.count(self) -> Int {
-  @words[0].count_ones() + @words[1].count_ones() + @words[2].count_ones() + @words[3].count_ones()
+  @word0.count_ones() + @word1.count_ones() + @word2.count_ones() + @word3.count_ones()
 }
 
 // The lowest core, or none if the set is empty.
@@ -152,11 +156,26 @@ pub fn CoreSet.first(self) -> Core? {
     every core in 0..max_cores { not @has(core) }
   }
 
-  if @words[0] != 0 { return @words[0].trailing_zeros() }
-  if @words[1] != 0 { return 64 + @words[1].trailing_zeros() }
-  if @words[2] != 0 { return 128 + @words[2].trailing_zeros() }
-  if @words[3] != 0 { return 192 + @words[3].trailing_zeros() }
-  none
+  low = run_on(zeros_before_first(@word0), 64, zeros_before_first(@word1))
+  high = run_on(zeros_before_first(@word2), 64, zeros_before_first(@word3))
+  Core.of(run_on(low, 128, high))
+}
+
+inline fn zeros_before_first(word: u64) -> Int {
+  claim 0 <= result <= 64 and (result == 64) == (word == 0)
+  claim result == 64 or has_bit(word, result)
+  claim every bit in 0..result { not has_bit(word, bit) }
+
+  word.trailing_zeros()
+}
+
+// If a scan found only zeros, it runs on into the next part. Multiplying saves a branch, which
+// would be hard to predict.
+inline fn run_on(zeros: Int, width: Int, next_zeros: Int) -> Int {
+  require 0 <= zeros <= width <= 128, 0 <= next_zeros <= width
+  claim result == if zeros == width { zeros + next_zeros } else { zeros }
+
+  zeros + Int(zeros == width) * next_zeros
 }
 
 // The first core that's met going up from start, and then round from 0. That may be start itself.
@@ -164,7 +183,7 @@ pub fn CoreSet.first_around(self, start: Core) -> Core? {
   claim if result is some(found) { @has(found) } else { @is_empty() }
   claim if @has(start) { result == some(start) }
 
-  @without(below(start)).first() else @first()
+  @prefer(below(start).complement()).first()
 }
 
 // For a loop over the set's cores, lowest first.

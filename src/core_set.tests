@@ -10,7 +10,8 @@ fn plain_list(is_in: fn(Core) -> Bool) -> List<Core> {
 }
 
 test "each core has its own bit" {
-  expect CoreSet.of([0, 63, 64, 130, 255]).words == [(1 << 63) + 1, 1, 4, 1 << 63]
+  expect CoreSet.of([0, 63, 64, 130, 255])
+    == CoreSet { word0: (1 << 63) + 1, word1: 1, word2: 4, word3: 1 << 63 }
   expect CoreSet.all().count() == 256 and CoreSet.empty().count() == 0
 }
 

@@ -10,6 +10,31 @@ proof fn one_bit_counts_once(word: u64, bit: Int) {
     == word.count_ones() - Int(has_bit(word, bit)) by bits
 }
 
+proof fn one_core_counts_once(set: CoreSet, core: Core) {
+  claim set.union(CoreSet.only(core)).count() == set.count() + Int(not set.has(core))
+  claim set.without(CoreSet.only(core)).count() == set.count() - Int(set.has(core))
+
+  spec only = CoreSet.only(core)
+  one_bit_counts_once(set.word(core / 64), core % 64)
+  prove every index in 0..4 {
+    only.word(index) == if index == core / 64 { u64(1) <<% (core % 64) } else { 0 }
+  }
+
+  prove every index in 0..4 {
+    index == core / 64
+      or set.without(only).word(index) == set.word(index)
+        and set.union(only).word(index) == set.word(index)
+  }
+
+  prove set.without(only).word(core / 64) == set.word(core / 64) & ~(u64(1) <<% (core % 64)) by {
+    cases core / 64
+  }
+
+  prove set.union(only).word(core / 64) == set.word(core / 64) | (u64(1) <<% (core % 64)) by {
+    cases core / 64
+  }
+}
+
 proof fn word_splits(word: u64, mask: u64) {
   claim (word & mask).count_ones() + (word & ~mask).count_ones() == word.count_ones() by bits
 }
@@ -17,10 +42,10 @@ proof fn word_splits(word: u64, mask: u64) {
 pub proof fn set_splits(set: CoreSet, mask: CoreSet) {
   claim set.intersection(mask).count() + set.without(mask).count() == set.count()
 
-  word_splits(set.words[0], mask.words[0])
-  word_splits(set.words[1], mask.words[1])
-  word_splits(set.words[2], mask.words[2])
-  word_splits(set.words[3], mask.words[3])
+  word_splits(set.word0, mask.word0)
+  word_splits(set.word1, mask.word1)
+  word_splits(set.word2, mask.word2)
+  word_splits(set.word3, mask.word3)
 }
 
 pub proof fn same_cores_are_equal(a: CoreSet, b: CoreSet) {
@@ -28,10 +53,7 @@ pub proof fn same_cores_are_equal(a: CoreSet, b: CoreSet) {
   claim a == b
 
   prove a.without(b).is_empty() and b.without(a).is_empty()
-  prove a.words[0] == b.words[0]
-    and a.words[1] == b.words[1]
-    and a.words[2] == b.words[2]
-    and a.words[3] == b.words[3]
+  prove a.word0 == b.word0 and a.word1 == b.word1 and a.word2 == b.word2 and a.word3 == b.word3
 }
 
 pub proof fn subset_is_no_larger(subset: CoreSet, set: CoreSet) {
