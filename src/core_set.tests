@@ -81,3 +81,9 @@ test "any bytes are refused, or else give a set that prints and parses back" (by
   set = CoreSet.parse(bytes) catch _ { return }
   expect CoreSet.parse("{set}") == set
 }
+
+test "writing a character at a time gives the same text" (set: CoreSet) {
+  var written = ""
+  set.write(character => written.push(character))
+  expect written == "{set}"
+}

@@ -15,10 +15,33 @@ pub ParseError is Shown {
   }
 }
 
+// The format, as the claims below use it. A field that isn't a number counts as -1.
+spec fn number_in(field: [u8]) -> Int { field.trim().parse_digits(10) else -1 }
+
+spec fn low_end(item: [u8]) -> Int { number_in(item.cut('-').0) }
+
+spec fn high_end(item: [u8]) -> Int { number_in(item.cut('-').1 else item) }
+
+spec fn is_range(item: [u8]) -> Bool { 0 <= low_end(item) <= high_end(item) < max_cores }
+
+spec fn covers(item: [u8], core: Int) -> Bool { low_end(item) <= core <= high_end(item) }
+
+pub spec fn is_range_list(list: [u8]) -> Bool {
+  list.trim().size == 0 or every item in list.parts(',') { is_range(item) }
+}
+
+pub spec fn names(list: [u8], core: Int) -> Bool {
+  list.trim().size > 0 and any item in list.parts(',') { covers(item, core) }
+}
+
 // Reads cores and ranges that are separated by commas. They may overlap, come in any order and have
 // whitespace around them. A blank list is the empty set.
 pub fn CoreSet.parse(list: [u8]) -> CoreSet fails ParseError {
   claim never allocates
+  claim succeeds == is_range_list(list)
+  claim if succeeds {
+    every core in 0..max_cores { result.has(core) == names(list, core) }
+  }
 
   var set = CoreSet.empty(), at = 0
   if list.trim().is_empty() { return set }
@@ -31,6 +54,11 @@ pub fn CoreSet.parse(list: [u8]) -> CoreSet fails ParseError {
 }
 
 fn parse_range(item: [u8], at: Size) -> CoreSet {
+  claim succeeds == is_range(item)
+  claim if succeeds {
+    every core in 0..max_cores { result.has(core) == covers(item, core) }
+  }
+
   (before, after) = item.cut('-')
   first = parse_core(before, at)
   last = if after is some(field) { parse_core(field, at + before.size + 1) } else { first }
@@ -39,6 +67,9 @@ fn parse_range(item: [u8], at: Size) -> CoreSet {
 }
 
 fn parse_core(field: [u8], at: Int) -> Core {
+  claim succeeds == (0 <= number_in(field) < max_cores)
+  claim if succeeds { result == number_in(field) }
+
   digits = field.trim()
   if digits.is_empty() or not digits.all(byte => byte.is_digit()) {
     fail ParseError.not_a_number(at)
@@ -47,33 +78,60 @@ fn parse_core(field: [u8], at: Int) -> Core {
   digits.parse_digits_max(10, max_cores - 1) else fail ParseError.core_too_high(at)
 }
 
-// Prints the set a character at a time, for callers that have no heap. Each run of cores is one
-// range, lowest first, and the empty set prints nothing.
+// Each run of cores is one range, lowest first, and the empty set is an empty text.
+pub CoreSet is Shown {
+  fn text(self) -> Text {
+    claim is_range_list(result)
+    claim every core in 0..max_cores { names(result, core) == @has(core) }
+
+    var list = "", left = self
+    while left.take_run() is some((first, last)) {
+      invariant list.size == 0 or is_printed(list)
+      invariant every core in 0..max_cores {
+        @has(core) == (left.has(core) or list.size > 0 and names(list, core))
+      }
+
+      spec before = list.bytes
+      if not list.is_empty() { list.push(',') }
+      if first == last { list.add("{first}") } else { list.add("{first}-{last}") }
+      prove list.bytes == with_run(before, first, last)
+      proof run_is_added(before, first, last)
+    }
+
+    list
+  }
+}
+
+// Prints the same text a character at a time, for callers that have no heap.
 pub fn CoreSet.write(self, push: fn(Ascii)) {
   var left = self
-  while left.first_run() is some((first, last)) {
-    if left != self { push(',') }
+  while left.take_run() is some((first, last)) {
     first.write_digits(10, push)
     if last > first {
       push('-')
       last.write_digits(10, push)
     }
 
-    left = left.without(below(last + 1))
+    if not left.is_empty() { push(',') }
   }
 }
 
-// The two ends of the lowest run of consecutive cores.
-fn CoreSet.first_run(self) -> (Core, Core)? {
+// Removes the lowest run of consecutive cores, and returns its two ends.
+fn CoreSet.take_run(edit self) -> (Core, Core)? {
+  claim if result is some((first, last)) {
+    first <= last and every core in 0..max_cores {
+      if first <= core <= last {
+        (old self).has(core) and not @has(core)
+      } else {
+        @has(core) == (old self).has(core)
+      }
+    }
+  } else {
+    self == old self and @is_empty()
+  }
+
   first = try @first()
-  gaps = @complement().without(below(first))
-  (first, (gaps.first() else max_cores) - 1)
-}
-
-pub CoreSet is Shown {
-  fn text(self) -> Text {
-    var list = ""
-    @write(character => list.push(character))
-    list
-  }
+  end = @complement().without(below(first)).first() else max_cores
+  self = @without(below(end))
+  (first, end - 1)
 }

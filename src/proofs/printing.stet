@@ -1,0 +1,53 @@
+// Why a printed set parses back to the same bits.
+
+part of core_set
+
+spec fn is_printed(list: [u8]) -> Bool {
+  list.size > 0 and '0' <= list[0] <= '9' and every item in list.parts(',') { is_range(item) }
+}
+
+spec fn run_text(first: Core, last: Core) -> [u8] {
+  if first == last { decimal(first) } else { decimal(first) + ['-'] + decimal(last) }
+}
+
+spec fn with_run(list: [u8], first: Core, last: Core) -> [u8] {
+  if list.size == 0 { run_text(first, last) } else { list + [','] + run_text(first, last) }
+}
+
+proof fn core_reads_back(core: Core) {
+  claim number_in(decimal(core)) == core
+  claim decimal(core).size > 0 and every byte in decimal(core) { '0' <= byte <= '9' }
+
+  number_reads_back(core, 0)
+  prove decimal(core).trim() == decimal(core)
+}
+
+proof fn run_reads_back(first: Core, last: Core) {
+  spec item = run_text(first, last)
+  claim low_end(item) == first and high_end(item) == last
+  claim item.size > 0 and '0' <= item[0] <= '9' and not item.has(',')
+
+  core_reads_back(first)
+  core_reads_back(last)
+  prove item.cut('-').0 == decimal(first)
+  prove (item.cut('-').1 else item) == decimal(last)
+}
+
+proof fn digit_is_not_blank(list: [u8]) {
+  require list.size > 0, '0' <= list[0] <= '9'
+  claim list.trim().size > 0
+}
+
+proof fn run_is_added(list: [u8], first: Core, last: Core) {
+  require list.size == 0 or is_printed(list), first <= last
+  claim is_printed(with_run(list, first, last))
+  claim every core in 0..max_cores {
+    names(with_run(list, first, last), core)
+      == (first <= core <= last or list.size > 0 and names(list, core))
+  }
+
+  run_reads_back(first, last)
+  parts_join(list, ',', run_text(first, last))
+  digit_is_not_blank(with_run(list, first, last))
+  if list.size > 0 { digit_is_not_blank(list) }
+}
