@@ -10,3 +10,16 @@ pub fn reads_back(set: CoreSet) -> Bool {
   proof core_set.same_cores_are_equal(parsed, set)
   parsed == set
 }
+
+// Printing allocates nothing, as long as the caller's closure doesn't.
+pub fn print_to_stack(set: CoreSet) -> [u8; 1024] {
+  claim never allocates
+
+  var buffer = [u8(0); 1024], size = 0
+  set.write(character => {
+    buffer[size] = character
+    size += 1
+  })
+
+  buffer
+}
