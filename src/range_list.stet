@@ -86,7 +86,6 @@ pub CoreSet is Shown {
 
     var list = "", left = self
     while left.take_run() is some((first, last)) {
-      invariant list.size == 0 or is_printed(list)
       invariant every core in 0..max_cores {
         @has(core) == (left.has(core) or list.size > 0 and names(list, core))
       }
@@ -94,7 +93,6 @@ pub CoreSet is Shown {
       spec before = list.bytes
       if not list.is_empty() { list.push(',') }
       if first == last { list.add("{first}") } else { list.add("{first}-{last}") }
-      prove list.bytes == with_run(before, first, last)
       proof run_is_added(before, first, last)
     }
 

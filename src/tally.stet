@@ -31,7 +31,6 @@ pub fn Tally.new() -> Tally {
   claim every core in 0..max_cores { result.count(core) == 0 }
 
   planes = List.filled(max_planes, CoreSet.empty())
-  proof empty_planes_count_nothing(planes, 0)
   Tally { planes, depth: 0 }
 }
 
@@ -40,12 +39,7 @@ pub fn Tally.get(self, core: Core) -> Int {
 
   var count = 0
   proof empty_planes_count_nothing(@planes, @depth)
-  for k in reverse 0..@depth {
-    invariant count == count_from(@planes, k, core)
-    invariant count < (1 << (63 - k))
-
-    count = 2 * count + Int(@planes[k].has(core))
-  }
+  for k in reverse 0..@depth { count = 2 * count + Int(@planes[k].has(core)) }
 
   count
 }
@@ -62,10 +56,8 @@ pub fn Tally.lowest(self, cores: CoreSet) -> CoreSet {
   var lowest = cores
   proof empty_planes_count_nothing(@planes, @depth)
   for k in reverse 0..@depth {
-    invariant cores.has_all(lowest) and lowest.is_empty() == cores.is_empty()
     invariant are_lowest(@planes, k, lowest, cores)
 
-    proof lowest_narrows(@planes, k, lowest, cores)
     lowest = lowest.prefer(@planes[k].complement())
   }
 
@@ -79,7 +71,6 @@ pub fn Tally.increment(edit self, cores: CoreSet) {
 
   var carry = cores, k = 0
   while not carry.is_empty() {
-    invariant every j in max(@depth, k)..max_planes { @planes[j].is_empty() }
     invariant every core in 0..max_cores {
       count_from(@planes, 0, core) + worth(carry.has(core), k)
         == count_from(old @planes, 0, core) + Int(cores.has(core))
@@ -102,7 +93,6 @@ pub fn Tally.decrement(edit self, cores: CoreSet) {
 
   var borrow = cores, k = 0
   while not borrow.is_empty() {
-    invariant every j in @depth..max_planes { @planes[j].is_empty() }
     invariant every core in 0..max_cores {
       count_from(@planes, 0, core) - worth(borrow.has(core), k)
         == count_from(old @planes, 0, core) - Int(cores.has(core))

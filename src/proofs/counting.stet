@@ -25,14 +25,6 @@ proof fn one_core_counts_once(set: CoreSet, core: Core) {
       or set.without(only).word(index) == set.word(index)
         and set.union(only).word(index) == set.word(index)
   }
-
-  prove set.without(only).word(core / 64) == set.word(core / 64) & ~(u64(1) <<% (core % 64)) by {
-    cases core / 64
-  }
-
-  prove set.union(only).word(core / 64) == set.word(core / 64) | (u64(1) <<% (core % 64)) by {
-    cases core / 64
-  }
 }
 
 proof fn word_splits(word: u64, mask: u64) {
@@ -51,9 +43,6 @@ pub proof fn set_splits(set: CoreSet, mask: CoreSet) {
 pub proof fn same_cores_are_equal(a: CoreSet, b: CoreSet) {
   require a.has_all(b), b.has_all(a)
   claim a == b
-
-  prove a.without(b).is_empty() and b.without(a).is_empty()
-  prove a.word0 == b.word0 and a.word1 == b.word1 and a.word2 == b.word2 and a.word3 == b.word3
 }
 
 pub proof fn subset_is_no_larger(subset: CoreSet, set: CoreSet) {

@@ -43,8 +43,3 @@ spec fn are_lowest(planes: [CoreSet], k: Int, lowest: CoreSet, cores: CoreSet) -
     }
   }
 }
-
-proof fn lowest_narrows(planes: [CoreSet], k: Int, lowest: CoreSet, cores: CoreSet) {
-  require 0 <= k < planes.size, cores.has_all(lowest), are_lowest(planes, k + 1, lowest, cores)
-  claim are_lowest(planes, k, lowest.prefer(planes[k].complement()), cores)
-}

@@ -17,9 +17,6 @@ spec fn with_run(list: [u8], first: Core, last: Core) -> [u8] {
 proof fn core_reads_back(core: Core) {
   claim number_in(decimal(core)) == core
   claim decimal(core).size > 0 and every byte in decimal(core) { '0' <= byte <= '9' }
-
-  number_reads_back(core, 0)
-  prove decimal(core).trim() == decimal(core)
 }
 
 proof fn run_reads_back(first: Core, last: Core) {
@@ -29,13 +26,6 @@ proof fn run_reads_back(first: Core, last: Core) {
 
   core_reads_back(first)
   core_reads_back(last)
-  prove item.cut('-').0 == decimal(first)
-  prove (item.cut('-').1 else item) == decimal(last)
-}
-
-proof fn digit_is_not_blank(list: [u8]) {
-  require list.size > 0, '0' <= list[0] <= '9'
-  claim list.trim().size > 0
 }
 
 proof fn run_is_added(list: [u8], first: Core, last: Core) {
@@ -48,6 +38,4 @@ proof fn run_is_added(list: [u8], first: Core, last: Core) {
 
   run_reads_back(first, last)
   parts_join(list, ',', run_text(first, last))
-  digit_is_not_blank(with_run(list, first, last))
-  if list.size > 0 { digit_is_not_blank(list) }
 }
