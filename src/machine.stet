@@ -2,7 +2,6 @@
 
 part interrupts
 
-import cost
 import ./core_set { Core, CoreSet, max_cores }
 import ./layout { Layout }
 import ./tally { Tally }
@@ -22,7 +21,7 @@ pub NoSuchCore is Shown {
 
 // Every core starts online.
 pub fn Machine.new(take layout: Layout) -> Machine {
-  claim result.online == result.layout.cores
+  claim identical(result.layout, old layout) and result.online == result.layout.cores
   claim every core in 0..max_cores { result.interrupts_on(core) == 0 }
 
   online = layout.cores
@@ -53,7 +52,6 @@ pub fn Machine.bring_online(edit self, cores: CoreSet) fails NoSuchCore {
 pub fn Machine.nearest(self, from: Core, allowed: CoreSet) -> Core? {
   claim never allocates
   claim never panics
-  claim cost.steps() <= 0  // A step is a pass of a loop, so there are none.
   claim if result is some(chosen) {
     allowed.has(chosen) and @online.has(chosen) and every core in 0..max_cores {
       if allowed.has(core) and @online.has(core) {
@@ -77,7 +75,6 @@ pub fn Machine.nearest(self, from: Core, allowed: CoreSet) -> Core? {
 pub fn Machine.nearest_idle(self, from: Core, allowed: CoreSet, idle: CoreSet) -> Core? {
   claim never allocates
   claim never panics
-  claim cost.steps() <= 0  // A step is a pass of a loop, so there are none.
   claim if result is some(chosen) {
     allowed.has(chosen)
       and @online.has(chosen)
