@@ -20,3 +20,23 @@
 5. A remapped set keeps every core that it can, and only shrinks when there are no cores to spare.
 6. A set that I print and parse back has the same bits.
 7. Choosing a core never allocates, and never goes through the cores one by one.
+
+## Other rules
+- Among equally near cores, a task goes to one in its own memory group if it can, and then to the
+  next one above its last core, wrapping round to 0.
+- Among cores with equally few interrupts, the one whose siblings have the fewest wins, then the one
+  whose memory group does, then its cache, and then the lowest number.
+- An offline core's interrupts count toward its siblings, cache and memory group until they're
+  released. Releasing one from a core that has none fails.
+- Every core starts online, and all of them may go offline. Bringing a core that the machine doesn't
+  have online fails and changes nothing, while taking one offline does nothing.
+- A task may come from a core that's offline or that the machine doesn't have. From the latter,
+  every core is equally far.
+- `remap` replaces lost cores lowest first, and drops numbers that the machine doesn't have. It
+  doesn't remember the original set, so keep that if you want it back when the cores return.
+- Each core of a layout is in one cache and one memory group, and siblings share both. A core needn't
+  have a sibling, core numbers may have gaps, and a cache may span memory groups.
+- A range list may have overlaps, any order, leading zeros, and whitespace around its numbers. A
+  blank list is the empty set. An empty item, a backwards range or a core above 255 is refused.
+- A set prints in ascending order, with each run of two or more cores as a range. The empty set
+  prints as nothing.
