@@ -111,6 +111,7 @@ pub fn Machine.remap(self, set: CoreSet, allowed: CoreSet = CoreSet.all()) -> Co
   spec available = allowed.intersection(@online)
 
   claim never allocates
+  claim terminates
   claim (result is none) == (wanted.is_empty() or available.is_empty())
   claim if result is some(remapped) {
     every core in 0..max_cores {
@@ -129,6 +130,7 @@ pub fn Machine.remap(self, set: CoreSet, allowed: CoreSet = CoreSet.all()) -> Co
   proof core_set.set_splits(wanted, usable)
   proof core_set.same_cores_are_equal(remapped, wanted.intersection(usable))
   while lost.first() is some(core) {
+    decreases lost.count()
     invariant usable.has_all(remapped) and remapped.has_all(set.intersection(usable))
     invariant (remapped.is_empty() and lost.is_empty()) == wanted.is_empty()
     invariant remapped.count() + lost.count() == wanted.count()

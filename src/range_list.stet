@@ -81,11 +81,13 @@ fn parse_core(field: [u8], at: Int) -> Core {
 // Each run of cores is one range, lowest first, and the empty set is an empty text.
 pub CoreSet is Shown {
   fn text(self) -> Text {
+    claim terminates
     claim is_range_list(result)
     claim every core in 0..max_cores { names(result, core) == @has(core) }
 
     var list = "", left = self
     while left.take_run() is some((first, last)) {
+      decreases max_cores - (left.first() else max_cores)
       invariant every core in 0..max_cores {
         @has(core) == (left.has(core) or list.size > 0 and names(list, core))
       }
@@ -102,8 +104,12 @@ pub CoreSet is Shown {
 
 // Prints the same text a character at a time, for callers that have no heap.
 pub fn CoreSet.write(self, push: fn(Ascii)) {
+  claim terminates
+
   var left = self
   while left.take_run() is some((first, last)) {
+    decreases max_cores - (left.first() else max_cores)
+
     first.write_digits(10, push)
     if last > first {
       push('-')
@@ -126,6 +132,10 @@ fn CoreSet.take_run(edit self) -> (Core, Core)? {
     }
   } else {
     self == old self and @is_empty()
+  }
+
+  claim if result is some((first, last)) {
+    (old self).first() == some(first) and every core in 0..=last { not @has(core) }
   }
 
   first = try @first()
