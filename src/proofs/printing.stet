@@ -37,5 +37,5 @@ proof fn run_is_added(list: [u8], first: Core, last: Core) {
   }
 
   run_reads_back(first, last)
-  parts_join(list, ',', run_text(first, last))
+  parts_join(list, ',', run_text(first, last))  // The new range is one more item of the list.
 }
