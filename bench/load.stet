@@ -4,7 +4,6 @@
 // Usage: load CORES [ROUNDS] [scattered|sticky]
 
 import coresets { Core, CoreSet, Layout, Machine }
-import hint
 import random
 
 const wakeups_per_round = 1_000_000
@@ -103,7 +102,6 @@ inline fn Kernel.wake(edit self, wakeup: Wakeup, style: Style) {
 }
 
 fn Kernel.wake_all(edit self, wakeups: [Wakeup], style: Style) {
-  hint.no_inline()  // So that a profile shows it apart.
   match style {
     :scattered => for wakeup in wakeups { @wake(wakeup, :scattered) }
     :sticky => for wakeup in wakeups { @wake(wakeup, :sticky) }

@@ -2,6 +2,8 @@
 
 part range_list, proofs/counting, proofs/printing
 
+import arrays
+
 pub const max_cores = 256
 
 pub type Core = Int where 0 <= it < max_cores
@@ -31,6 +33,16 @@ pub fn CoreSet.all() -> CoreSet {
 }
 
 pub fn CoreSet.only(core: Core) -> CoreSet {
+  tested claim same as plain_only
+  tested claim every other in 0..max_cores { result.has(other) == (other == core) }
+
+  lone_cores[core]
+}
+
+// With this table, adding a core to a set takes one instruction for each word.
+const lone_cores: [CoreSet; max_cores] = arrays.filled_by(core => plain_only(core))
+
+fn plain_only(core: Core) -> CoreSet {
   claim every other in 0..max_cores { result.has(other) == (other == core) }
 
   from_words(index => ones_if(index == core / 64) & (u64(1) << (core % 64)))
@@ -149,16 +161,19 @@ pub fn CoreSet.count(self) -> Int {
 }
 
 // The lowest core, or none if the set is empty.
-pub fn CoreSet.first(self) -> Core? {
-  claim if result is some(found) {
+pub inline fn CoreSet.first(self) -> Core? {
+  tested claim if result is some(found) {
     @has(found) and every core in 0..found { not @has(core) }
   } else {
     every core in 0..max_cores { not @has(core) }
   }
 
-  low = run_on(zeros_before_first(@word0), 64, zeros_before_first(@word1))
-  high = run_on(zeros_before_first(@word2), 64, zeros_before_first(@word3))
-  Core.of(run_on(low, 128, high))
+  // The empty words are counted, since a branch on each would be hard to predict.
+  low = @word0 | @word1
+  index = Int(@word0 == 0) + Int(low == 0) + Int(low | @word2 == 0)
+  word = @word(index)
+  if word == 0 { return none }
+  64 * index + zeros_before_first(word)
 }
 
 inline fn zeros_before_first(word: u64) -> Int {
@@ -169,21 +184,23 @@ inline fn zeros_before_first(word: u64) -> Int {
   word.trailing_zeros()
 }
 
-// If a scan found only zeros, it runs on into the next part. Multiplying saves a branch, which
-// would be hard to predict.
-inline fn run_on(zeros: Int, width: Int, next_zeros: Int) -> Int {
-  require 0 <= zeros <= width <= 128, 0 <= next_zeros <= width
-  claim result == if zeros == width { zeros + next_zeros } else { zeros }
-
-  zeros + Int(zeros == width) * next_zeros
-}
-
 // The first core that's met going up from start, and then round from 0. That may be start itself.
-pub fn CoreSet.first_around(self, start: Core) -> Core? {
-  claim if result is some(found) { @has(found) } else { @is_empty() }
-  claim if @has(start) { result == some(start) }
+pub inline fn CoreSet.first_around(self, start: Core) -> Core? {
+  tested claim if result is some(found) { @has(found) } else { @is_empty() }
+  tested claim if @has(start) { result == some(start) }
 
-  @prefer(below(start).complement()).first()
+  if @is_empty() { return none }
+
+  // The scan may come all the way round to the word that it started in.
+  words = [@word0, @word1, @word2, @word3, @word0, @word1, @word2, @word3]
+  own = start / 64
+  above = words[own] & (u64.max_value() <<% (start % 64))
+  two = above | words[own + 1]
+  three = two | words[own + 2]
+  four = three | words[own + 3]
+  index = own + Int(above == 0) + Int(two == 0) + Int(three == 0) + Int(four == 0)
+  whole = words[index]
+  (64 * index + zeros_before_first(if above == 0 { whole } else { above })) % max_cores
 }
 
 // For a loop over the set's cores, lowest first.

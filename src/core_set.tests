@@ -47,6 +47,13 @@ test "a scan goes up from its start, and then wraps round" (cores: List<Core>, s
   expect CoreSet.of(cores).first_around(start) == expected
 }
 
+test "every core is found alone, from every start" {
+  for core in 0..max_cores {
+    expect listed(CoreSet.only(core)) == [core]
+    for start in 0..max_cores { expect CoreSet.only(core).first_around(start) == core }
+  }
+}
+
 expect CoreSet.parse("0-3,8,10-11") == CoreSet.of([0, 1, 2, 3, 8, 10, 11])
 expect CoreSet.parse("9, 2 - 4 ,3-3,007\n") == CoreSet.of([2, 3, 4, 7, 9])
 expect CoreSet.parse("0-255") == CoreSet.all()
