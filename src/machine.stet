@@ -2,13 +2,17 @@
 
 part interrupts
 
+import hint
 import ./core_set { Core, CoreSet, max_cores }
 import ./layout { Layout }
 import ./tally { Tally }
+import ./window { Window }
 
 pub type Machine {
   pub readonly layout: Layout,
   pub readonly online: CoreSet,
+  windows: List<Window>,      // One for each number up to the highest core.
+  are_groups_in_reach: Bool,  // Whether every core beyond a window is remote.
   interrupts: InterruptCounts = InterruptCounts {},
 }
   claim @layout.cores.has_all(@online)
@@ -25,7 +29,16 @@ pub fn Machine.new(take layout: Layout) -> Machine {
   claim every core in 0..max_cores { result.interrupts_on(core) == 0 }
 
   online = layout.cores
-  Machine { layout, online }
+  var windows = List<Window>(), are_groups_in_reach = true
+  for core in 0..max_cores {
+    if online.intersection(CoreSet.range(core, max_cores - 1)).is_empty() { break }
+    window = Window.around(layout, core)
+    near = layout.cache_of(core).union(layout.memory_group_of(core))
+    if window.reach != near { are_groups_in_reach = false }
+    windows.push(window)
+  }
+
+  Machine { layout, online, windows, are_groups_in_reach }
 }
 
 // Their interrupts are still counted until they're released.
@@ -49,10 +62,11 @@ pub fn Machine.bring_online(edit self, cores: CoreSet) fails NoSuchCore {
 // The allowed, online core that's nearest to from, which may itself be offline. It returns none if
 // no allowed core is online. A tie goes to from's memory group, and then to the next core after
 // from, so that tasks from different cores tend to go to different cores.
-pub fn Machine.nearest(self, from: Core, allowed: CoreSet) -> Core? {
+pub inline fn Machine.nearest(self, from: Core, allowed: CoreSet) -> Core? {
   claim never allocates
   claim never panics
-  claim if result is some(chosen) {
+  tested claim same as Machine.nearest_by_rings
+  tested claim if result is some(chosen) {
     allowed.has(chosen) and @online.has(chosen) and every core in 0..max_cores {
       if allowed.has(core) and @online.has(core) {
         @layout.distance(from, chosen).rank <= @layout.distance(from, core).rank
@@ -63,6 +77,28 @@ pub fn Machine.nearest(self, from: Core, allowed: CoreSet) -> Core? {
   }
 
   usable = allowed.intersection(@online)
+  if @windows.get(from) is some(window) {
+    if window.nearest(usable) is some(core) { return core }
+    if @are_groups_in_reach { return usable.first_around(from) }
+  }
+
+  @nearest_by_rings(from, usable)
+}
+
+// The plain way to choose, which works for any layout.
+fn Machine.nearest_by_rings(self, from: Core, allowed: CoreSet) -> Core? {
+  claim if result is some(chosen) {
+    allowed.has(chosen) and @online.has(chosen) and every core in 0..max_cores {
+      if allowed.has(core) and @online.has(core) {
+        @layout.distance(from, chosen).rank <= @layout.distance(from, core).rank
+      }
+    }
+  } else {
+    every core in 0..max_cores { not (allowed.has(core) and @online.has(core)) }
+  }
+
+  hint.no_inline()  // The rest of nearest is copied into each caller.
+  usable = allowed.intersection(@online)
   if usable.has(from) { return from }
   usable
     .prefer(@layout.siblings_of(from))
@@ -72,10 +108,10 @@ pub fn Machine.nearest(self, from: Core, allowed: CoreSet) -> Core? {
 }
 
 // Like nearest, among the idle cores. It returns none if no allowed, online core is idle.
-pub fn Machine.nearest_idle(self, from: Core, allowed: CoreSet, idle: CoreSet) -> Core? {
+pub inline fn Machine.nearest_idle(self, from: Core, allowed: CoreSet, idle: CoreSet) -> Core? {
   claim never allocates
   claim never panics
-  claim if result is some(chosen) {
+  tested claim if result is some(chosen) {
     allowed.has(chosen)
       and @online.has(chosen)
       and idle.has(chosen)
@@ -91,7 +127,7 @@ pub fn Machine.nearest_idle(self, from: Core, allowed: CoreSet, idle: CoreSet) -
   }
 
   // A task never loses its cache while a core there could run it. This doesn't rely on the ranks.
-  claim every core in 0..max_cores {
+  tested claim every core in 0..max_cores {
     if @layout.cache_of(from).has(core)
         and allowed.has(core)
         and @online.has(core)

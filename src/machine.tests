@@ -8,7 +8,7 @@ fn set(list: Str) -> CoreSet { CoreSet.parse(list) }
 // Siblings are pairs. The caches are 0-3, 4-7, 8-11 and 12-15, and the memory groups 0-7 and 8-15.
 fn small_machine() -> Machine { Machine.new(Layout.regular(2, 2, 2, 2)) }
 
-// An irregular machine with some cores offline, and its plain twin.
+// A generated machine with some cores offline, and its plain twin.
 fn any_machine(edit rng: random.Rng) -> (Machine, Plain) {
   var model = Plain.generate(edit rng)
   var machine = Machine.new(model.layout())
@@ -57,6 +57,28 @@ test "the nearest core is the one that a plain search finds" (seed: u32) {
     expect machine.nearest(from, CoreSet.of(allowed)) == model.nearest(from, allowed)
     expect machine.nearest_idle(from, CoreSet.of(allowed), CoreSet.of(idle))
       == model.nearest(from, allowed.filter(core => idle.has(core)))
+  }
+}
+
+test "from every core, a task goes through the others in the plain order" {
+  set_time_limit(120s)
+  model = match each(0..5) {
+    0 => Plain.numbered(256, 8, 32, core => core % 128)  // Every memory group can be folded.
+    1 => Plain.numbered(256, 8, 64, core => core % 128)  // Only the caches can.
+    2 => Plain.numbered(192, 6, 24, core => core % 96)   // Some siblings can't.
+    3 => Plain.numbered(64, 16, 8, core => core / 2)     // Caches span memory groups.
+    else => Plain.numbered(16, 2, 4, core => core % 8)
+  }
+
+  machine = Machine.new(model.layout())
+  for from in 0..max_cores {
+    var left = CoreSet.all()
+    for core in model.online.sorted_by(core => model.preference(from, core)) {
+      expect machine.nearest(from, left) == core
+      left.remove(core)
+    }
+
+    expect machine.nearest(from, left) is none
   }
 }
 

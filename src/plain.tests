@@ -1,4 +1,4 @@
-// A plain model of a machine, which looks at one core at a time, and a generator of irregular ones.
+// A plain model of a machine, which looks at one core at a time, and generators of machines.
 
 import random
 import ./core_set { Core, CoreSet, max_cores }
@@ -21,8 +21,12 @@ pub fn some_cores(edit rng: random.Rng) -> List<Core> {
   cores
 }
 
-// The cores are scattered, the sets differ in size, and on some machines caches span memory groups.
 pub fn Plain.generate(edit rng: random.Rng) -> Plain {
+  if rng.below(2) == 0 { Plain.scattered(edit rng) } else { Plain.orderly(edit rng) }
+}
+
+// The cores are scattered, the sets differ in size, and on some machines caches span memory groups.
+fn Plain.scattered(edit rng: random.Rng) -> Plain {
   var cores = some_cores(edit rng), places = List<Place?>.filled(max_cores, none)
   cores.push_unique(Core(rng.below(max_cores)))
   (groups, caches, is_nested) = (1 + rng.below(5), 1 + rng.below(6), rng.below(4) > 0)
@@ -35,9 +39,33 @@ pub fn Plain.generate(edit rng: random.Rng) -> Plain {
   Plain { places, online: cores }
 }
 
+// The cores are numbered in order, as real ones are, with sets of round and of odd sizes.
+fn Plain.orderly(edit rng: random.Rng) -> Plain {
+  count = [4, 16, 24, 64, 96, 128, 192, 256][rng.below(8)]
+  threads = [1, 2, 2, 4][rng.below(4)]
+  (cache, group) = ([1, 2, 6, 8, 32][rng.below(5)], [4, 12, 16, 32, 64][rng.below(5)])
+  if rng.below(2) == 0 {
+    Plain.numbered(count, cache, group, core => core / threads)
+  } else {
+    Plain.numbered(count, cache, group, core => core % (count / threads))
+  }
+}
+
+// The sizes of the caches and memory groups are in physical cores.
+pub fn Plain.numbered(count: Int, cache: Int, group: Int, physical_of: fn(Int) -> Int) -> Plain {
+  var places = List<Place?>.filled(max_cores, none), online = List<Core>()
+  for core in 0..count {
+    at = physical_of(core)
+    places[core] = Place { memory_group: at / group, cache: at / cache, physical: at % cache }
+    online.push(core)
+  }
+
+  Plain { places, online }
+}
+
 pub fn Plain.layout(self) -> Layout {
   Layout.new(
-    @sets_by(place => place.memory_group * 10_000 + place.cache * 100 + place.physical),
+    @sets_by(place => place.memory_group * 1_000_000 + place.cache * 1000 + place.physical),
     @sets_by(place => place.cache),
     @sets_by(place => place.memory_group),
   )
@@ -66,9 +94,12 @@ pub fn Plain.distance(self, from: Core, to: Core) -> Int {
 }
 
 pub fn Plain.nearest(self, from: Core, allowed: [Core]) -> Core? {
-  @usable(allowed).min_by(core => {
-    (@distance(from, core), @is_in_other_group(from, core), (core - from).floor_mod(max_cores))
-  })
+  @usable(allowed).min_by(core => @preference(from, core))
+}
+
+// The lowest is the best.
+pub fn Plain.preference(self, from: Core, to: Core) -> (Int, Bool, Int) {
+  (@distance(from, to), @is_in_other_group(from, to), (to - from).floor_mod(max_cores))
 }
 
 fn Plain.is_in_other_group(self, from: Core, to: Core) -> Bool {
