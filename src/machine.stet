@@ -4,6 +4,7 @@ part interrupts
 
 import hint
 import ./core_set { Core, CoreSet, max_cores }
+import ./lanes { SearchOrder }
 import ./layout { Layout }
 import ./tally { Tally }
 import ./window { Window }
@@ -11,7 +12,9 @@ import ./window { Window }
 pub type Machine {
   pub readonly layout: Layout,
   pub readonly online: CoreSet,
-  windows: List<Window>,      // One for each number up to the highest core.
+  // A machine has one of these two, for each number up to its highest core.
+  orders: List<SearchOrder>,
+  windows: List<Window>,
   are_groups_in_reach: Bool,  // Whether every core beyond a window is remote.
   interrupts: InterruptCounts = InterruptCounts {},
 }
@@ -29,16 +32,29 @@ pub fn Machine.new(take layout: Layout) -> Machine {
   claim every core in 0..max_cores { result.interrupts_on(core) == 0 }
 
   online = layout.cores
+  orders = lanes.search_orders(layout)
   var windows = List<Window>(), are_groups_in_reach = true
-  for core in 0..max_cores {
-    if online.intersection(CoreSet.range(core, max_cores - 1)).is_empty() { break }
-    window = Window.around(layout, core)
-    near = layout.cache_of(core).union(layout.memory_group_of(core))
-    if window.reach != near { are_groups_in_reach = false }
-    windows.push(window)
+  if orders.is_empty() {
+    windows = List.filled_by(end_of(online), core => Window.around(layout, core))
   }
 
-  Machine { layout, online, windows, are_groups_in_reach }
+  for core, window in windows {
+    near = layout.cache_of(core).union(layout.memory_group_of(core))
+    if window.reach != near { are_groups_in_reach = false }
+  }
+
+  Machine { layout, online, orders, windows, are_groups_in_reach }
+}
+
+// The number after the highest core.
+fn end_of(cores: CoreSet) -> Int {
+  claim 0 <= result <= max_cores
+
+  for core in reverse 0..max_cores {
+    if cores.has(core) { return core + 1 }
+  }
+
+  0
 }
 
 // Their interrupts are still counted until they're released.
@@ -77,6 +93,7 @@ pub inline fn Machine.nearest(self, from: Core, allowed: CoreSet) -> Core? {
   }
 
   usable = allowed.intersection(@online)
+  if @orders.get(from) is some(order) { return order.nearest(usable) }
   if @windows.get(from) is some(window) {
     if window.nearest(usable) is some(core) { return core }
     if @are_groups_in_reach { return usable.first_around(from) }

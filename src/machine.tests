@@ -53,7 +53,8 @@ test "the nearest core is the one that a plain search finds" (seed: u32) {
   var rng = random.new(seed)
   (machine, model) = any_machine(edit rng)
   for _ in 0..10 {
-    (from, allowed, idle) = (Core(rng.below(max_cores)), some_cores(edit rng), some_cores(edit rng))
+    from = Core(rng.below([16, max_cores][rng.below(2)]))
+    (allowed, idle) = (some_cores(edit rng), some_cores(edit rng))
     expect machine.nearest(from, CoreSet.of(allowed)) == model.nearest(from, allowed)
     expect machine.nearest_idle(from, CoreSet.of(allowed), CoreSet.of(idle))
       == model.nearest(from, allowed.filter(core => idle.has(core)))
@@ -62,12 +63,15 @@ test "the nearest core is the one that a plain search finds" (seed: u32) {
 
 test "from every core, a task goes through the others in the plain order" {
   set_time_limit(120s)
-  model = match each(0..5) {
+  model = match each(0..8) {
     0 => Plain.numbered(256, 8, 32, core => core % 128)  // Every memory group can be folded.
     1 => Plain.numbered(256, 8, 64, core => core % 128)  // Only the caches can.
     2 => Plain.numbered(192, 6, 24, core => core % 96)   // Some siblings can't.
     3 => Plain.numbered(64, 16, 8, core => core / 2)     // Caches span memory groups.
-    else => Plain.numbered(16, 2, 4, core => core % 8)
+    4 => Plain.numbered(16, 2, 4, core => core % 8)      // It fits in lanes.
+    5 => Plain.numbered(11, 1, 2, core => core / 3)      // It doesn't fill them.
+    6 => Plain.numbered(16, 4, 2, core => core % 8)      // It would, but caches span memory groups.
+    else => Plain.numbered(17, 2, 4, core => core / 2)   // It has one core too many.
   }
 
   machine = Machine.new(model.layout())

@@ -28,7 +28,9 @@ pub fn Plain.generate(edit rng: random.Rng) -> Plain {
 // The cores are scattered, the sets differ in size, and on some machines caches span memory groups.
 fn Plain.scattered(edit rng: random.Rng) -> Plain {
   var cores = some_cores(edit rng), places = List<Place?>.filled(max_cores, none)
-  cores.push_unique(Core(rng.below(max_cores)))
+  end = [16, max_cores, max_cores][rng.below(3)]
+  cores.retain(core => core < end)
+  cores.push_unique(Core(rng.below(end)))
   (groups, caches, is_nested) = (1 + rng.below(5), 1 + rng.below(6), rng.below(4) > 0)
   for core in cores {
     memory_group = rng.below(groups)
