@@ -92,8 +92,16 @@ pub inline fn Machine.nearest(self, from: Core, allowed: CoreSet) -> Core? {
     every core in 0..max_cores { not (allowed.has(core) and @online.has(core)) }
   }
 
-  usable = allowed.intersection(@online)
-  if @orders.get(from) is some(order) { return order.nearest(usable) }
+  @nearest_in_both(from, allowed, CoreSet.all())
+}
+
+// The sets are intersected as late as possible, since a small machine only reads one word of each.
+inline fn Machine.nearest_in_both(self, from: Core, allowed: CoreSet, idle: CoreSet) -> Core? {
+  if @orders.get(from) is some(order) {
+    return order.nearest(@online.intersection(idle).intersection(allowed))
+  }
+
+  usable = allowed.intersection(idle).intersection(@online)
   if @windows.get(from) is some(window) {
     if window.nearest(usable) is some(core) { return core }
     if @are_groups_in_reach { return usable.first_around(from) }
@@ -153,7 +161,7 @@ pub inline fn Machine.nearest_idle(self, from: Core, allowed: CoreSet, idle: Cor
     }
   }
 
-  @nearest(from, allowed.intersection(idle))
+  @nearest_in_both(from, allowed, idle)
 }
 
 // Keeps the set's cores that are allowed and online, and replaces each of its others with a near
