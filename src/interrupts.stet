@@ -17,7 +17,7 @@ pub NoInterrupt is Shown {
   fn text(self) -> Text { "core {@core} has no interrupt to release" }
 }
 
-pub fn Machine.interrupts_on(self, core: Core) -> Int {
+pub inline fn Machine.interrupts_on(self, core: Core) -> Int {
   claim result == @interrupts.by_core.count(core)
 
   @interrupts.by_core.get(core)
@@ -26,10 +26,10 @@ pub fn Machine.interrupts_on(self, core: Core) -> Int {
 // Gives an interrupt to the allowed, online core that has the fewest, and returns that core. A tie
 // goes to the quietest siblings, then memory group, then cache, and then the lowest number. It
 // returns none, and counts nothing, if no allowed core is online.
-pub fn Machine.assign_interrupt(edit self, allowed: CoreSet = CoreSet.all()) -> Core? {
+pub simd fn Machine.assign_interrupt(edit self, allowed: CoreSet = CoreSet.all()) -> Core? {
   claim never allocates
   claim @online == old @online
-  claim if result is some(chosen) {
+  tested claim if result is some(chosen) {
     allowed.has(chosen) and @online.has(chosen) and every core in 0..max_cores {
       if allowed.has(core) and @online.has(core) {
         (old self).interrupts_on(chosen) <= (old self).interrupts_on(core)
@@ -39,7 +39,7 @@ pub fn Machine.assign_interrupt(edit self, allowed: CoreSet = CoreSet.all()) -> 
     every core in 0..max_cores { not (allowed.has(core) and @online.has(core)) }
   }
 
-  claim every core in 0..max_cores {
+  tested claim every core in 0..max_cores {
     @interrupts_on(core) == (old self).interrupts_on(core) + Int(result == some(core))
   }
 
@@ -58,11 +58,11 @@ pub fn Machine.assign_interrupt(edit self, allowed: CoreSet = CoreSet.all()) -> 
 
 // Takes one interrupt off a core, which may be offline. To move one, release it and assign it
 // again.
-pub fn Machine.release_interrupt(edit self, core: Core) fails NoInterrupt {
+pub simd fn Machine.release_interrupt(edit self, core: Core) fails NoInterrupt {
   claim never allocates
   claim @online == old @online
   claim fails == ((old self).interrupts_on(core) == 0)
-  claim every other in 0..max_cores {
+  tested claim every other in 0..max_cores {
     @interrupts_on(other) == (old self).interrupts_on(other) - Int(succeeds and other == core)
   }
 

@@ -8,20 +8,29 @@ import ./core_set { Core, CoreSet, max_cores }
 
 const max_planes = 63  // A count has the range of an Int.
 
-pub type Tally { planes: List<CoreSet>, depth: Int }
+// A set's words, as an array, which a simd function changes with one instruction.
+type Plane = [u64; 4]
+
+inline fn plane_of(set: CoreSet) -> Plane { [set.word0, set.word1, set.word2, set.word3] }
+
+inline fn set_of(plane: Plane) -> CoreSet {
+  CoreSet { word0: plane[0], word1: plane[1], word2: plane[2], word3: plane[3] }
+}
+
+pub type Tally { planes: List<Plane>, depth: Int }
   where planes.size == max_planes and 0 <= depth <= max_planes
-  claim every k in @depth..max_planes { @planes[k].is_empty() }
+  claim every k in @depth..max_planes { set_of(@planes[k]).is_empty() }
 
 // What the planes mean.
 pub spec fn Tally.count(self, core: Core) -> Int { count_from(@planes, 0, core) }
 
 // The count without its lowest k bits.
-spec fn count_from(planes: [CoreSet], k: Int, core: Core) -> Int {
+spec fn count_from(planes: [Plane], k: Int, core: Core) -> Int {
   decreases planes.size - k
   claim result >= 0
 
   if 0 <= k < planes.size {
-    Int(planes[k].has(core)) + 2 * count_from(planes, k + 1, core)
+    Int(set_of(planes[k]).has(core)) + 2 * count_from(planes, k + 1, core)
   } else {
     0
   }
@@ -30,22 +39,22 @@ spec fn count_from(planes: [CoreSet], k: Int, core: Core) -> Int {
 pub fn Tally.new() -> Tally {
   claim every core in 0..max_cores { result.count(core) == 0 }
 
-  planes = List.filled(max_planes, CoreSet.empty())
+  planes = List.filled(max_planes, plane_of(CoreSet.empty()))
   Tally { planes, depth: 0 }
 }
 
-pub fn Tally.get(self, core: Core) -> Int {
+pub inline fn Tally.get(self, core: Core) -> Int {
   claim result == @count(core)
 
   var count = 0
   proof empty_planes_count_nothing(@planes, @depth)
-  for k in reverse 0..@depth { count = 2 * count + Int(@planes[k].has(core)) }
+  for k in reverse 0..@depth { count = 2 * count + Int(set_of(@planes[k]).has(core)) }
 
   count
 }
 
 // Those of the cores that have the lowest count among them.
-pub fn Tally.lowest(self, cores: CoreSet) -> CoreSet {
+pub inline fn Tally.lowest(self, cores: CoreSet) -> CoreSet {
   claim cores.has_all(result) and result.is_empty() == cores.is_empty()
   claim every low in 0..max_cores {
     every core in 0..max_cores {
@@ -58,52 +67,43 @@ pub fn Tally.lowest(self, cores: CoreSet) -> CoreSet {
   for k in reverse 0..@depth {
     invariant are_lowest(@planes, k, lowest, cores)
 
-    lowest = lowest.prefer(@planes[k].complement())
+    lowest = lowest.prefer(set_of(@planes[k]).complement())
   }
 
   lowest
 }
 
-pub fn Tally.increment(edit self, cores: CoreSet) {
-  claim every core in 0..max_cores {
+// This and decrement go through every plane, since where a carry stops is hard to predict.
+pub inline fn Tally.increment(edit self, cores: CoreSet) {
+  tested claim every core in 0..max_cores {
     @count(core) == (old self).count(core) + Int(cores.has(core))
   }
 
-  var carry = cores, k = 0
-  while not carry.is_empty() {
-    invariant every core in 0..max_cores {
-      count_from(@planes, 0, core) + worth(carry.has(core), k)
-        == count_from(old @planes, 0, core) + Int(cores.has(core))
+  var carry = plane_of(cores)
+  for edit plane in @planes[..@depth] {
+    for i in 0..4 {
+      (plane[i], carry[i]) = (plane[i] ^ carry[i], plane[i] & carry[i])
     }
-
-    if k == max_planes { panic("a count fits in an Int") }
-    proof plane_changes(@planes, k, @planes[k].toggled(carry), 0)
-    @planes[k] = @planes[k].toggled(carry)
-    carry = carry.without(@planes[k])
-    k += 1
   }
 
-  @depth = max(@depth, k)
+  if set_of(carry).is_empty() { return }
+  if @depth == max_planes { panic("a count fits in an Int") }
+  @planes[@depth] = carry
+  @depth += 1
 }
 
-pub fn Tally.decrement(edit self, cores: CoreSet) {
-  claim every core in 0..max_cores {
+pub inline fn Tally.decrement(edit self, cores: CoreSet) {
+  tested claim every core in 0..max_cores {
     @count(core) == (old self).count(core) - Int(cores.has(core))
   }
 
-  var borrow = cores, k = 0
-  while not borrow.is_empty() {
-    invariant every core in 0..max_cores {
-      count_from(@planes, 0, core) - worth(borrow.has(core), k)
-        == count_from(old @planes, 0, core) - Int(cores.has(core))
+  var borrow = plane_of(cores)
+  for edit plane in @planes[..@depth] {
+    for i in 0..4 {
+      (plane[i], borrow[i]) = (plane[i] ^ borrow[i], ~plane[i] & borrow[i])
     }
-
-    if k == @depth { panic("a count of 0 is never decremented") }
-    proof plane_changes(@planes, k, @planes[k].toggled(borrow), 0)
-    @planes[k] = @planes[k].toggled(borrow)
-    borrow = borrow.intersection(@planes[k])
-    k += 1
   }
 
-  if @depth > 0 and @planes[@depth - 1].is_empty() { @depth -= 1 }
+  if not set_of(borrow).is_empty() { panic("a count of 0 is never decremented") }
+  if @depth > 0 and set_of(@planes[@depth - 1]).is_empty() { @depth -= 1 }
 }

@@ -26,7 +26,7 @@ test "a tally agrees with a plain list of counts" (steps: List<Step>, among: Cor
 // No generated test counts this high, so it starts just short of the last plane.
 test "a count carries into the last plane and back" {
   var tally = Tally.new()
-  for k in 0..62 { tally.planes[k] = CoreSet.of([200]) }
+  for k in 0..62 { tally.planes[k] = plane_of(CoreSet.of([200])) }
   tally.depth = 62
   tally.increment(CoreSet.of([3, 200]))
   expect tally.get(200) == 1 << 62 and tally.get(3) == 1

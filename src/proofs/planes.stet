@@ -10,15 +10,15 @@ spec fn worth(is_set: Bool, k: Int) -> Int {
   if k <= 0 { Int(is_set) } else { 2 * worth(is_set, k - 1) }
 }
 
-proof fn empty_planes_count_nothing(planes: [CoreSet], k: Int) {
-  require 0 <= k, every j in k..planes.size { planes[j].is_empty() }
+proof fn empty_planes_count_nothing(planes: [Plane], k: Int) {
+  require 0 <= k, every j in k..planes.size { set_of(planes[j]).is_empty() }
   decreases planes.size - k
   claim every core in 0..max_cores { count_from(planes, k, core) == 0 }
 
   if k < planes.size { empty_planes_count_nothing(planes, k + 1) }
 }
 
-proof fn plane_changes(planes: [CoreSet], k: Int, plane: CoreSet, from: Int) {
+proof fn plane_changes(planes: [Plane], k: Int, plane: Plane, from: Int) {
   require 0 <= k < planes.size, 0 <= from
   decreases planes.size - from
   claim every core in 0..max_cores {
@@ -26,7 +26,7 @@ proof fn plane_changes(planes: [CoreSet], k: Int, plane: CoreSet, from: Int) {
       == if from > k {
         0
       } else {
-        worth(plane.has(core), k - from) - worth(planes[k].has(core), k - from)
+        worth(set_of(plane).has(core), k - from) - worth(set_of(planes[k]).has(core), k - from)
       }
   }
 
@@ -34,7 +34,7 @@ proof fn plane_changes(planes: [CoreSet], k: Int, plane: CoreSet, from: Int) {
 }
 
 // Going by the bits from k up, the lowest cores are tied, and the rest of the cores are above them.
-spec fn are_lowest(planes: [CoreSet], k: Int, lowest: CoreSet, cores: CoreSet) -> Bool {
+spec fn are_lowest(planes: [Plane], k: Int, lowest: CoreSet, cores: CoreSet) -> Bool {
   every low in 0..max_cores {
     every core in 0..max_cores {
       if lowest.has(low) and cores.has(core) {
