@@ -140,6 +140,12 @@ pub fn CoreSet.prefer(self, preferred: CoreSet) -> CoreSet {
   if both.is_empty() { self } else { both }
 }
 
+// The same for one word.
+pub inline fn prefer_bits(bits: u64, preferred: u64) -> u64 {
+  both = bits & preferred
+  if both == 0 { bits } else { both }
+}
+
 inline fn CoreSet.combine(self, other: CoreSet, operation: fn(u64, u64) -> u64) -> CoreSet {
   from_words(index => operation(@word(index), other.word(index)))
 }

@@ -2,13 +2,31 @@
 
 part of machine
 
-// For each core, how many interrupts it has, and how many its whole set of siblings, its cache and
-// its memory group have.
-type InterruptCounts {
+// For each core, how many interrupts it has, and how many its whole set of siblings, its memory
+// group and its cache have. If the machine's cores fit in one word, the four counts are stacked in
+// the four words of one tally, in that order, so that they all change at once.
+type InterruptCounts = stacked(Tally) | separate(Tallies)
+
+type Tallies {
   by_core: Tally = Tally.new(),
   by_siblings: Tally = Tally.new(),
-  by_cache: Tally = Tally.new(),
   by_memory_group: Tally = Tally.new(),
+  by_cache: Tally = Tally.new(),
+}
+
+fn InterruptCounts.new(layout: Layout) -> InterruptCounts {
+  is_one_word = CoreSet.range(0, 63).has_all(layout.cores)
+  if is_one_word { :stacked(Tally.new()) } else { :separate(Tallies {}) }
+}
+
+// The stacked counts that an interrupt on this core is part of.
+inline fn stacked_counts(layout: Layout, core: Core) -> CoreSet {
+  CoreSet {
+    word0: CoreSet.only(core).word0,
+    word1: layout.siblings_of(core).word0,
+    word2: layout.memory_group_of(core).word0,
+    word3: layout.cache_of(core).word0,
+  }
 }
 
 pub data NoInterrupt { core: Core }
@@ -18,9 +36,10 @@ pub NoInterrupt is Shown {
 }
 
 pub inline fn Machine.interrupts_on(self, core: Core) -> Int {
-  claim result == @interrupts.by_core.count(core)
-
-  @interrupts.by_core.get(core)
+  match @interrupts {
+    :stacked(tally) => if core < 64 { tally.get(core) } else { 0 }
+    :separate(counts) => counts.by_core.get(core)
+  }
 }
 
 // Gives an interrupt to the allowed, online core that has the fewest, and returns that core. A tie
@@ -43,17 +62,27 @@ pub simd fn Machine.assign_interrupt(edit self, allowed: CoreSet = CoreSet.all()
     @interrupts_on(core) == (old self).interrupts_on(core) + Int(result == some(core))
   }
 
-  edit counts = @interrupts
-  var quietest = counts.by_core.lowest(allowed.intersection(@online))
-  quietest = counts.by_siblings.lowest(quietest)
-  quietest = counts.by_memory_group.lowest(quietest)
-  chosen = try counts.by_cache.lowest(quietest).first()
+  usable = allowed.intersection(@online)
+  match edit @interrupts {
+    :stacked(tally) => {
+      if usable.word0 == 0 { return none }
+      chosen = tally.lowest_by_words(usable.word0).trailing_zeros()
+      tally.increment(stacked_counts(@layout, chosen))
+      chosen
+    }
+    :separate(counts) => {
+      var quietest = counts.by_core.lowest(usable)
+      quietest = counts.by_siblings.lowest(quietest)
+      quietest = counts.by_memory_group.lowest(quietest)
+      chosen = try counts.by_cache.lowest(quietest).first()
 
-  counts.by_core.increment(CoreSet.only(chosen))
-  counts.by_siblings.increment(@layout.siblings_of(chosen))
-  counts.by_cache.increment(@layout.cache_of(chosen))
-  counts.by_memory_group.increment(@layout.memory_group_of(chosen))
-  chosen
+      counts.by_core.increment(CoreSet.only(chosen))
+      counts.by_siblings.increment(@layout.siblings_of(chosen))
+      counts.by_memory_group.increment(@layout.memory_group_of(chosen))
+      counts.by_cache.increment(@layout.cache_of(chosen))
+      chosen
+    }
+  }
 }
 
 // Takes one interrupt off a core, which may be offline. To move one, release it and assign it
@@ -68,9 +97,13 @@ pub simd fn Machine.release_interrupt(edit self, core: Core) fails NoInterrupt {
 
   if @interrupts_on(core) == 0 { fail NoInterrupt { core } }
 
-  edit counts = @interrupts
-  counts.by_core.decrement(CoreSet.only(core))
-  counts.by_siblings.decrement(@layout.siblings_of(core))
-  counts.by_cache.decrement(@layout.cache_of(core))
-  counts.by_memory_group.decrement(@layout.memory_group_of(core))
+  match edit @interrupts {
+    :stacked(tally) => tally.decrement(stacked_counts(@layout, core))
+    :separate(counts) => {
+      counts.by_core.decrement(CoreSet.only(core))
+      counts.by_siblings.decrement(@layout.siblings_of(core))
+      counts.by_memory_group.decrement(@layout.memory_group_of(core))
+      counts.by_cache.decrement(@layout.cache_of(core))
+    }
+  }
 }

@@ -16,7 +16,7 @@ pub type Machine {
   orders: List<SearchOrder>,
   windows: List<Window>,
   are_groups_in_reach: Bool,  // Whether every core beyond a window is remote.
-  interrupts: InterruptCounts = InterruptCounts {},
+  interrupts: InterruptCounts,
 }
   claim @layout.cores.has_all(@online)
 
@@ -43,7 +43,8 @@ pub fn Machine.new(take layout: Layout) -> Machine {
     if window.reach != near { are_groups_in_reach = false }
   }
 
-  Machine { layout, online, orders, windows, are_groups_in_reach }
+  interrupts = InterruptCounts.new(layout)
+  Machine { layout, online, orders, windows, are_groups_in_reach, interrupts }
 }
 
 // The number after the highest core.

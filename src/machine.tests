@@ -159,6 +159,15 @@ test "interrupts move off an offline core, and new ones fill it when it's back" 
   expect assign(edit machine, 2) == [5, 5]
 }
 
+test "a small machine has no interrupts on the numbers where it keeps its other counts" {
+  var machine = Machine.new(Layout.regular(2, 2, each(2, 8), 2))
+  _ = assign(edit machine, 100)
+  for core in machine.layout.cores.complement().cores() {
+    expect machine.interrupts_on(core) == 0
+    expect machine.release_interrupt(core) fails NoInterrupt { .. }
+  }
+}
+
 test "each interrupt goes where a plain search sends it, as cores come and go" (seed: u32) {
   var rng = random.new(seed), assigned = List<Core>()
   var (machine, model) = any_machine(edit rng)

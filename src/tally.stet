@@ -4,7 +4,7 @@
 
 part proofs/planes
 
-import ./core_set { Core, CoreSet, max_cores }
+import ./core_set { Core, CoreSet, max_cores, prefer_bits }
 
 const max_planes = 63  // A count has the range of an Int.
 
@@ -68,6 +68,17 @@ pub inline fn Tally.lowest(self, cores: CoreSet) -> CoreSet {
     invariant are_lowest(@planes, k, lowest, cores)
 
     lowest = lowest.prefer(set_of(@planes[k]).complement())
+  }
+
+  lowest
+}
+
+// Takes the tally as four counts for each of 64 cores, with one count in each word. Of the cores
+// in this word, it keeps those with the lowest first count, then the lowest second, and so on.
+pub inline fn Tally.lowest_by_words(self, cores: u64) -> u64 {
+  var lowest = cores
+  for i in 0..4 {
+    for k in reverse 0..@depth { lowest = prefer_bits(lowest, ~@planes[k][i]) }
   }
 
   lowest

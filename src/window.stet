@@ -1,7 +1,7 @@
 // The cores near one core, folded into a single word, where choosing among them takes a few
 // instructions and no branch.
 
-import ./core_set { Core, CoreSet }
+import ./core_set { Core, CoreSet, prefer_bits }
 import ./layout { Layout }
 
 // It's kept to 64 bytes, the size of a cache line.
@@ -45,7 +45,8 @@ pub fn Window.around(layout: Layout, core: Core) -> Window {
 pub inline fn Window.nearest(self, usable: CoreSet) -> Core? {
   near = fold(usable.intersection(@reach))
   if near == 0 { return none }
-  bit = prefer(prefer(prefer(near, @cache), @siblings), @upward).trailing_zeros()
+  nearest = prefer_bits(prefer_bits(near, @cache), @siblings)
+  bit = prefer_bits(nearest, @upward).trailing_zeros()
   u8.wrap((@unfold >> (bit & 32)) ^ u64(bit))
 }
 
@@ -75,9 +76,4 @@ fn block_starts(set: CoreSet) -> CoreSet {
 
 fn half_starts(word: u64) -> u64 {
   u64(Int(u32.wrap(word) != 0)) | (u64(Int(word >> 32 != 0)) << 32)
-}
-
-inline fn prefer(bits: u64, preferred: u64) -> u64 {
-  both = bits & preferred
-  if both == 0 { bits } else { both }
 }
