@@ -209,6 +209,19 @@ pub inline fn CoreSet.first_around(self, start: Core) -> Core? {
   (64 * index + zeros_before_first(if above == 0 { whole } else { above })) % max_cores
 }
 
+pub type RunLength = Int where 1 <= it <= 64
+
+// How many cores in a row the set has, from one that's taken to be in it to the end of that word.
+internal inline fn CoreSet.run_length(self, first: Core) -> RunLength {
+  1 + (~(@word(first / 64) >> (first % 64) >> 1)).trailing_zeros()
+}
+
+// That many cores in a row, as far as the end of the first one's word.
+pub inline fn run_of(first: Core, length: RunLength) -> CoreSet {
+  ones = u64.max_value() >> (64 - length)
+  from_words(index => CoreSet.only(first).word(index) *% ones)
+}
+
 // For a loop over the set's cores, lowest first.
 pub fn CoreSet.cores(self) -> Cores { Cores { left: self } }
 

@@ -4,7 +4,7 @@
 import ./core_set { Core, CoreSet }
 import ./layout { Layout }
 
-pub const lane_width = 16
+const lane_width = 16
 
 const one_in_each_lane: u64 = 0x0001_0001_0001_0001
 
@@ -15,12 +15,12 @@ pub type SearchOrder { bits: u64 }
 // One for each number below 16, or none at all if the machine doesn't fit in lanes. A cache that
 // spans memory groups would need a fifth lane.
 pub fn search_orders(layout: Layout) -> List<SearchOrder> {
-  if not fits(layout) { return [] }
+  if not CoreSet.range(0, lane_width - 1).has_all(layout.cores) { return [] }
+  if not layout.are_caches_nested { return [] }
+
   var orders = List<SearchOrder>()
   for from in 0..lane_width {
     (cache, group) = (layout.cache_of(from), layout.memory_group_of(from))
-    if not group.has_all(cache) { return [] }
-
     rings = [layout.siblings_of(from), cache, group, layout.cores]
     var bits: u64 = 0
     for bit in from..64 {
@@ -32,8 +32,6 @@ pub fn search_orders(layout: Layout) -> List<SearchOrder> {
 
   orders
 }
-
-pub fn fits(layout: Layout) -> Bool { CoreSet.range(0, lane_width - 1).has_all(layout.cores) }
 
 // The usable cores have to be among the machine's.
 pub inline fn SearchOrder.nearest(self, usable: CoreSet) -> Core? {

@@ -37,6 +37,7 @@ pub LayoutError is Shown {
 // machine doesn't have, the set is that core alone.
 pub type Layout {
   pub readonly cores: CoreSet,
+  internal readonly are_caches_nested: Bool,  // Whether each cache is inside one memory group.
   siblings: List<CoreSet>,
   caches: List<CoreSet>,
   memory_groups: List<CoreSet>,
@@ -70,12 +71,20 @@ pub fn Layout.new(siblings: [CoreSet], caches: [CoreSet], memory_groups: [CoreSe
   if cores.without(grouped).first() is some(core) { fail :no_memory_group(core) }
 
   // Siblings are tried first, so one in another cache would be chosen over a core in this one.
+  var are_caches_nested = true
   for core in 0..max_cores {
     shared_by_both = cache_of[core].intersection(memory_group_of[core])
     if not shared_by_both.has_all(siblings_of[core]) { fail :split_siblings(core) }
+    if shared_by_both != cache_of[core] { are_caches_nested = false }
   }
 
-  Layout { cores, siblings: siblings_of, caches: cache_of, memory_groups: memory_group_of }
+  Layout {
+    cores,
+    are_caches_nested,
+    siblings: siblings_of,
+    caches: cache_of,
+    memory_groups: memory_group_of,
+  }
 }
 
 // Returns all the cores of the sets, and for each core number, the set that it's in.

@@ -1,6 +1,6 @@
 // A running machine: its layout, which of its cores are online, and the choices among those.
 
-part interrupts
+part interrupts, remap
 
 import hint
 import ./core_set { Core, CoreSet, max_cores }
@@ -163,49 +163,4 @@ pub inline fn Machine.nearest_idle(self, from: Core, allowed: CoreSet, idle: Cor
   }
 
   @nearest_in_both(from, allowed, idle)
-}
-
-// Keeps the set's cores that are allowed and online, and replaces each of its others with a near
-// one that is, for as long as there are any to spare. Numbers that the machine doesn't have are
-// dropped. It returns none if that leaves no cores.
-pub fn Machine.remap(self, set: CoreSet, allowed: CoreSet = CoreSet.all()) -> CoreSet? {
-  spec wanted = set.intersection(@layout.cores)
-  spec available = allowed.intersection(@online)
-
-  claim never allocates
-  claim terminates
-  claim (result is none) == (wanted.is_empty() or available.is_empty())
-  claim if result is some(remapped) {
-    every core in 0..max_cores {
-      if allowed.has(core) and @online.has(core) {
-        remapped.has(core) or not set.has(core)
-      } else {
-        not remapped.has(core)
-      }
-    }
-  }
-
-  claim if result is some(remapped) { remapped.count() == min(wanted.count(), available.count()) }
-
-  usable = allowed.intersection(@online)
-  var remapped = set.intersection(usable), lost = set.intersection(@layout.cores).without(usable)
-  proof core_set.set_splits(wanted, usable)
-  proof core_set.same_cores_are_equal(remapped, wanted.intersection(usable))
-  while lost.first() is some(core) {
-    decreases lost.count()
-    invariant usable.has_all(remapped) and remapped.has_all(set.intersection(usable))
-    invariant (remapped.is_empty() and lost.is_empty()) == wanted.is_empty()
-    invariant remapped.count() + lost.count() == wanted.count()
-
-    remapped.add(@nearest(core, allowed.without(remapped)) else break)
-    lost.remove(core)
-  }
-
-  proof core_set.subset_is_no_larger(remapped, usable)
-  prove if not lost.is_empty() { remapped == usable } by {
-    core_set.same_cores_are_equal(remapped, usable)
-  }
-
-  prove if lost.is_empty() { lost.count() == 0 }
-  if remapped.is_empty() { none } else { remapped }
 }

@@ -42,7 +42,7 @@ fn Plain.scattered(edit rng: random.Rng) -> Plain {
 }
 
 // The cores are numbered in order, as real ones are, with sets of round and of odd sizes.
-fn Plain.orderly(edit rng: random.Rng) -> Plain {
+pub fn Plain.orderly(edit rng: random.Rng) -> Plain {
   count = [4, 16, 24, 64, 96, 128, 192, 256][rng.below(8)]
   threads = [1, 2, 2, 4][rng.below(4)]
   (cache, group) = ([1, 2, 6, 8, 32][rng.below(5)], [4, 12, 16, 32, 64][rng.below(5)])
