@@ -3,6 +3,7 @@
 part range_list, proofs/counting, proofs/printing
 
 import arrays
+import hint
 
 pub const max_cores = 256
 

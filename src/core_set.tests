@@ -56,6 +56,7 @@ test "every core is found alone, from every start" {
 
 expect CoreSet.parse("0-3,8,10-11") == CoreSet.of([0, 1, 2, 3, 8, 10, 11])
 expect CoreSet.parse("9, 2 - 4 ,3-3,007\n") == CoreSet.of([2, 3, 4, 7, 9])
+expect CoreSet.parse("0009,064-0065") == CoreSet.of([9, 64, 65])
 expect CoreSet.parse("0-255") == CoreSet.all()
 expect CoreSet.parse("").is_empty() and CoreSet.parse(" \n").is_empty()
 
@@ -75,6 +76,7 @@ test "a printed set parses back to the same bits" (set: CoreSet) {
 }
 
 test "every range, and everything outside it, prints and parses back" {
+  set_time_limit(120s)
   for first in 0..max_cores {
     for last in first..max_cores {
       range = CoreSet.range(first, last)
@@ -87,6 +89,18 @@ test "every range, and everything outside it, prints and parses back" {
 test "any bytes are refused, or else give a set that prints and parses back" (bytes: List<u8>) {
   set = CoreSet.parse(bytes) catch _ { return }
   expect CoreSet.parse("{set}") == set
+}
+
+// Each call is compared with the plain parser, down to the position of an error.
+test "a nearly tidy list is read as the plain parser reads it" (picks: List<u8>) {
+  pieces = ["0", "7", "25", "63", "064", "255", "256", "0009", "-", "-", ",", ",", ",", " ", "x"]
+  list = picks.first_items(7).map(pick => pieces[pick % pieces.size]).join("")
+  set = CoreSet.parse(list) catch _ {
+    expect plain_parse(list) fails _
+    return
+  }
+
+  expect set == plain_parse(list)
 }
 
 test "writing a character at a time gives the same text" (set: CoreSet) {

@@ -38,11 +38,57 @@ pub spec fn names(list: [u8], core: Int) -> Bool {
 // whitespace around them. A blank list is the empty set.
 pub fn CoreSet.parse(list: [u8]) -> CoreSet fails ParseError {
   claim never allocates
+  tested claim same as plain_parse
+
+  parse_tidy(list) else plain_parse(list)
+}
+
+// Reads a list as it's usually written, in one pass. It gives up at anything else, such as
+// whitespace or a mistake.
+inline fn parse_tidy(list: [u8]) -> CoreSet? {
+  var set = CoreSet.empty(), at: Size = 0
+  loop {
+    decreases list.size - at
+
+    first = try read_core(list, edit at)
+    var last = first
+    if at < list.size and list[at] == '-' {
+      at += 1
+      last = try read_core(list, edit at)
+      if last < first { return none }
+    }
+
+    set = set.union(CoreSet.range(first, last))
+    if at >= list.size { return set }
+    if list[at] != ',' { return none }
+    at += 1
+  }
+}
+
+// Reads from one to three digits, and moves past them.
+inline fn read_core(list: [u8], edit at: Size) -> Core? {
+  var number = try digit_at(list, at)
+  at += 1
+  for _ in 0..2 {
+    number = 10 * number + (digit_at(list, at) else break)
+    at += 1
+  }
+
+  Core.of(number)
+}
+
+inline fn digit_at(list: [u8], at: Size) -> Int? {
+  if at < list.size and list[at].is_digit() { Int(list[at]) - '0' } else { none }
+}
+
+fn plain_parse(list: [u8]) -> CoreSet fails ParseError {
+  claim never allocates
   claim succeeds == is_range_list(list)
   claim if succeeds {
     every core in 0..max_cores { result.has(core) == names(list, core) }
   }
 
+  hint.no_inline()
   var set = CoreSet.empty(), at = 0
   if list.trim().is_empty() { return set }
   for item in list.split(',') {
@@ -82,24 +128,64 @@ fn parse_core(field: [u8], at: Int) -> Core {
 pub CoreSet is Shown {
   fn text(self) -> Text {
     claim terminates
-    claim is_range_list(result)
-    claim every core in 0..max_cores { names(result, core) == @has(core) }
+    tested claim same as CoreSet.plain_text
 
-    var list = "", left = self
-    while left.take_run() is some((first, last)) {
-      decreases max_cores - (left.first() else max_cores)
-      invariant every core in 0..max_cores {
-        @has(core) == (left.has(core) or list.size > 0 and names(list, core))
+    // A number is printed for each core that starts or ends a run, and then a dash or a comma.
+    ends = @without(@shifted_down())
+    printed = ends.union(@without(@shifted_up()))
+    var list = List.filled(4 * printed.count(), u8(0)), size: Size = 0
+    for index in 0..4 {
+      var left = printed.word(index)
+      while left != 0 {
+        decreases left
+
+        bit = left.trailing_zeros()
+        core = 64 * index + bit
+        list.store_le32(size, digits_of[core])
+        size += 2 + Int(core > 9) + Int(core > 99)
+        list[size - 1] = '-' - u8((ends.word(index) >> bit) & 1)  // A comma is one below a dash.
+        left &= left - 1
       }
-
-      spec before = list.bytes
-      if not list.is_empty() { list.push(',') }
-      if first == last { list.add("{first}") } else { list.add("{first}-{last}") }
-      proof run_is_added(before, first, last)
     }
 
-    list
+    list.truncate(max(size - 1, 0))
+    list.into_text() else panic("a range list is ASCII")
   }
+}
+
+// Each core's number as text, from the lowest byte up.
+const digits_of: [u32; max_cores] =
+  arrays.filled_by(core => { "{core}".pad_end(4).bytes.load_le32(0) })
+
+// The cores that come just after the set's.
+inline fn CoreSet.shifted_up(self) -> CoreSet {
+  from_words(index => (@word(index) <<% 1) | (if index == 0 { 0 } else { @word(index - 1) >> 63 }))
+}
+
+// The cores that come just before the set's.
+inline fn CoreSet.shifted_down(self) -> CoreSet {
+  from_words(index => (@word(index) >> 1) | (if index == 3 { 0 } else { @word(index + 1) <<% 63 }))
+}
+
+fn CoreSet.plain_text(self) -> Text {
+  claim terminates
+  claim is_range_list(result)
+  claim every core in 0..max_cores { names(result, core) == @has(core) }
+
+  var list = "", left = self
+  while left.take_run() is some((first, last)) {
+    decreases max_cores - (left.first() else max_cores)
+    invariant every core in 0..max_cores {
+      @has(core) == (left.has(core) or list.size > 0 and names(list, core))
+    }
+
+    spec before = list.bytes
+    if not list.is_empty() { list.push(',') }
+    if first == last { list.add("{first}") } else { list.add("{first}-{last}") }
+    proof run_is_added(before, first, last)
+  }
+
+  list
 }
 
 // Prints the same text a character at a time, for callers that have no heap.
