@@ -76,13 +76,11 @@ test "a printed set parses back to the same bits" (set: CoreSet) {
 }
 
 test "every range, and everything outside it, prints and parses back" {
-  set_time_limit(120s)
-  for first in 0..max_cores {
-    for last in first..max_cores {
-      range = CoreSet.range(first, last)
-      expect "{range}" == if first == last { "{first}" } else { "{first}-{last}" }
-      for set in [range, CoreSet.all().without(range)] { expect CoreSet.parse("{set}") == set }
-    }
+  first = each(0..max_cores)
+  for last in first..max_cores {
+    range = CoreSet.range(first, last)
+    expect "{range}" == if first == last { "{first}" } else { "{first}-{last}" }
+    for set in [range, CoreSet.all().without(range)] { expect CoreSet.parse("{set}") == set }
   }
 }
 
