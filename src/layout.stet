@@ -1,6 +1,7 @@
 // Which of a machine's cores are siblings, share a cache, or share a memory group. It's worked out
 // once, so that choosing a core only has to look up a mask.
 
+import arrays
 import ./core_set { Core, CoreSet, max_cores }
 
 // How far one core is from another, nearest first.
@@ -33,20 +34,26 @@ pub LayoutError is Shown {
   }
 }
 
-// Each list has a set for every core number, which includes that core. For a number that the
-// machine doesn't have, the set is that core alone.
 pub type Layout {
   pub readonly cores: CoreSet,
   internal readonly are_caches_nested: Bool,  // Whether each cache is inside one memory group.
-  siblings: List<CoreSet>,
-  caches: List<CoreSet>,
-  memory_groups: List<CoreSet>,
-} where siblings.size == max_cores and caches.size == max_cores and memory_groups.size == max_cores
+  siblings: Partition,
+  caches: Partition,
+  memory_groups: Partition,
+}
   claim every core in 0..max_cores {
-    @siblings[core].has(core)
-      and @caches[core].has_all(@siblings[core])
-      and @memory_groups[core].has_all(@siblings[core])
+    @siblings.set_of(core).has(core)
+      and @caches.set_of(core).has_all(@siblings.set_of(core))
+      and @memory_groups.set_of(core).has_all(@siblings.set_of(core))
   }
+
+// Sets that have no core in common. Each is stored once, and each core number has the position of
+// its own. A position past the end means that the core stands alone.
+type Partition { sets: List<CoreSet>, positions: [u8; max_cores] }
+
+inline fn Partition.set_of(self, core: Core) -> CoreSet {
+  @sets.get(@positions[core]) else CoreSet.only(core)
+}
 
 // Each core has to be in one cache and one memory group. A core with no sibling can be left out of
 // siblings. A cache may span memory groups, as it does on some real chips.
@@ -73,9 +80,9 @@ pub fn Layout.new(siblings: [CoreSet], caches: [CoreSet], memory_groups: [CoreSe
   // Siblings are tried first, so one in another cache would be chosen over a core in this one.
   var are_caches_nested = true
   for core in 0..max_cores {
-    shared_by_both = cache_of[core].intersection(memory_group_of[core])
-    if not shared_by_both.has_all(siblings_of[core]) { fail :split_siblings(core) }
-    if shared_by_both != cache_of[core] { are_caches_nested = false }
+    shared_by_both = cache_of.set_of(core).intersection(memory_group_of.set_of(core))
+    if not shared_by_both.has_all(siblings_of.set_of(core)) { fail :split_siblings(core) }
+    if shared_by_both != cache_of.set_of(core) { are_caches_nested = false }
   }
 
   Layout {
@@ -88,15 +95,15 @@ pub fn Layout.new(siblings: [CoreSet], caches: [CoreSet], memory_groups: [CoreSe
 }
 
 // Returns all the cores of the sets, and for each core number, the set that it's in.
-fn index_by_core(sets: [CoreSet]) -> (CoreSet, List<CoreSet>) fails LayoutError {
+fn index_by_core(sets: [CoreSet]) -> (CoreSet, Partition) fails LayoutError {
   claim if succeeds {
-    result.1.size == max_cores and every core in 0..max_cores {
+    every core in 0..max_cores {
       result.0.has(core) == (any set in sets { set.has(core) })
-        and is_listed_as(core, sets, result.1[core])
+        and is_listed_as(core, sets, result.1.set_of(core))
     }
   }
 
-  var seen = CoreSet.empty(), set_of = List<CoreSet>()
+  var seen = CoreSet.empty()
   for at, set in sets {
     invariant every core in 0..max_cores {
       seen.has(core) == any i in 0..at { sets[i].has(core) }
@@ -112,14 +119,11 @@ fn index_by_core(sets: [CoreSet]) -> (CoreSet, List<CoreSet>) fails LayoutError 
     seen = seen.union(set)
   }
 
-  for core in 0..max_cores {
-    invariant set_of.size == core
-      and every done in 0..core { is_listed_as(done, sets, set_of[done]) }
-
-    set_of.push(sets.first_where(set => set.has(core)) else CoreSet.only(core))
-  }
-
-  (seen, set_of)
+  // If a core is in none of them, there are at most 255 sets, so 255 is past the end.
+  kept = sets.filter(set => not set.is_empty())
+  positions: [u8; max_cores] =
+    arrays.filled_by(core => u8(kept.find_where(set => set.has(core)) else 255))
+  (seen, Partition { sets: kept, positions })
 }
 
 // Whether found is the one of the sets that has this core, or else the core alone.
@@ -168,11 +172,11 @@ fn blocks(total: CoreCount, size: Int) -> List<CoreSet> {
   sets
 }
 
-pub fn Layout.siblings_of(self, core: Core) -> CoreSet { @siblings[core] }
+pub fn Layout.siblings_of(self, core: Core) -> CoreSet { @siblings.set_of(core) }
 
-pub fn Layout.cache_of(self, core: Core) -> CoreSet { @caches[core] }
+pub fn Layout.cache_of(self, core: Core) -> CoreSet { @caches.set_of(core) }
 
-pub fn Layout.memory_group_of(self, core: Core) -> CoreSet { @memory_groups[core] }
+pub fn Layout.memory_group_of(self, core: Core) -> CoreSet { @memory_groups.set_of(core) }
 
 // The nearest thing that two cores share.
 pub fn Layout.distance(self, from: Core, to: Core) -> Distance {

@@ -1,4 +1,4 @@
-import ./core_set { CoreSet }
+import ./core_set { CoreSet, max_cores }
 
 fn sets(lists: Str) -> List<CoreSet> { lists.words().map(list => CoreSet.parse(list)) }
 
@@ -27,6 +27,17 @@ test "a layout can have gaps, distant siblings and cores with no sibling" {
   expect "{machine.cores}" == "0-1,128-129,200-203" and "{machine.siblings_of(200)}" == "200"
   expect machine.distance(0, 128) == :sibling and machine.distance(0, 1) == :cache
   expect machine.distance(0, 200) == :memory_group and machine.distance(0, 2) == :remote
+}
+
+test "every core may have a set of its own, among any number of empty ones" {
+  count = each(255, 256)
+  var caches = List.filled(300, CoreSet.empty())
+  for core in reverse 0..count { caches.push(CoreSet.only(core)) }
+  machine = Layout.new([], caches, [CoreSet.range(0, count - 1)])
+  for core in 0..max_cores {
+    expect machine.cache_of(core) == CoreSet.only(core)
+    expect machine.siblings_of(core) == CoreSet.only(core)
+  }
 }
 
 test "a cache may span memory groups" {
