@@ -69,11 +69,8 @@ fn main() {
     })
 
     bench.time("remap, about 3 cores lost", some_load, query => machine.remap(query.idle))
-    bench.time("remap, about 120 lost", some_load, query => {
-      machine.remap(
-        query.allowed.toggled(query.idle),
-        query.allowed.toggled(query.idle).complement(),
-      )
+    bench.time("remap, about 77 lost", some_load, query => {
+      machine.remap(query.idle, query.idle.complement())
     })
 
     bench.time("print about 64 runs", some_load, query => "{query.idle.toggled(query.allowed)}")

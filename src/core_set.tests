@@ -57,6 +57,7 @@ test "every core is found alone, from every start" {
 expect CoreSet.parse("0-3,8,10-11") == CoreSet.of([0, 1, 2, 3, 8, 10, 11])
 expect CoreSet.parse("9, 2 - 4 ,3-3,007\n") == CoreSet.of([2, 3, 4, 7, 9])
 expect CoreSet.parse("0009,064-0065") == CoreSet.of([9, 64, 65])
+expect CoreSet.parse("1,3-4\n") == CoreSet.of([1, 3, 4])
 expect CoreSet.parse("0-255") == CoreSet.all()
 expect CoreSet.parse("").is_empty() and CoreSet.parse(" \n").is_empty()
 

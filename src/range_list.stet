@@ -44,7 +44,7 @@ pub fn CoreSet.parse(list: [u8]) -> CoreSet fails ParseError {
 }
 
 // Reads a list as it's usually written, in one pass. It gives up at anything else, such as
-// whitespace or a mistake.
+// whitespace before the end, or a mistake.
 inline fn parse_tidy(list: [u8]) -> CoreSet? {
   var set = CoreSet.empty(), at: Size = 0
   loop {
@@ -60,7 +60,10 @@ inline fn parse_tidy(list: [u8]) -> CoreSet? {
 
     set = set.union(CoreSet.range(first, last))
     if at >= list.size { return set }
-    if list[at] != ',' { return none }
+    if list[at] != ',' {
+      return if list[at..].trim().is_empty() { set } else { none }
+    }
+
     at += 1
   }
 }
