@@ -4,11 +4,9 @@ import ./src/core_set { CoreSet }
 
 // Printing any set and parsing it back gives the same bits.
 pub fn reads_back(set: CoreSet) -> Bool {
-  claim succeeds and result
+  tested claim succeeds and result
 
-  parsed = CoreSet.parse(set.text())
-  proof core_set.same_cores_are_equal(parsed, set)
-  parsed == set
+  CoreSet.parse(set.text()) == set
 }
 
 // Printing allocates nothing, as long as the caller's closure doesn't.

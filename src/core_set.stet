@@ -34,14 +34,33 @@ pub fn CoreSet.all() -> CoreSet {
 }
 
 pub fn CoreSet.only(core: Core) -> CoreSet {
-  tested claim same as plain_only
-  tested claim every other in 0..max_cores { result.has(other) == (other == core) }
+  claim every other in 0..max_cores { result.has(other) == (other == core) }
+  claim result == plain_only(core)
 
+  proof lone_cores_are_right()
   lone_cores[core]
 }
 
 // With this table, adding a core to a set takes one instruction for each word.
 const lone_cores: [CoreSet; max_cores] = arrays.filled_by(core => plain_only(core))
+
+// The build checks the table, since a proof can't work out a loop that long.
+const are_lone_cores_right: Bool = has_each_core_alone(lone_cores)
+
+fn has_each_core_alone(sets: [CoreSet; max_cores]) -> Bool {
+  claim result == every core in 0..max_cores { sets[core] == plain_only(core) }
+
+  for core in 0..max_cores {
+    if sets[core] != plain_only(core) { return false }
+  }
+
+  true
+}
+
+proof fn lone_cores_are_right() {
+  claim are_lone_cores_right
+  claim every core in 0..max_cores { lone_cores[core] == plain_only(core) }
+}
 
 fn plain_only(core: Core) -> CoreSet {
   claim every other in 0..max_cores { result.has(other) == (other == core) }
@@ -169,7 +188,7 @@ pub fn CoreSet.count(self) -> Int {
 
 // The lowest core, or none if the set is empty.
 pub inline fn CoreSet.first(self) -> Core? {
-  tested claim if result is some(found) {
+  claim if result is some(found) {
     @has(found) and every core in 0..found { not @has(core) }
   } else {
     every core in 0..max_cores { not @has(core) }
@@ -193,8 +212,8 @@ inline fn zeros_before_first(word: u64) -> Int {
 
 // The first core that's met going up from start, and then round from 0. That may be start itself.
 pub inline fn CoreSet.first_around(self, start: Core) -> Core? {
-  tested claim if result is some(found) { @has(found) } else { @is_empty() }
-  tested claim if @has(start) { result == some(start) }
+  claim if result is some(found) { @has(found) } else { @is_empty() }
+  claim if @has(start) { result == some(start) }
 
   if @is_empty() { return none }
 
@@ -219,6 +238,8 @@ internal inline fn CoreSet.run_length(self, first: Core) -> RunLength {
 
 // That many cores in a row, as far as the end of the first one's word.
 pub inline fn run_of(first: Core, length: RunLength) -> CoreSet {
+  claim result.has(first)
+
   ones = u64.max_value() >> (64 - length)
   from_words(index => CoreSet.only(first).word(index) *% ones)
 }

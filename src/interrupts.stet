@@ -58,7 +58,7 @@ pub simd fn Machine.assign_interrupt(edit self, allowed: CoreSet = CoreSet.all()
     every core in 0..max_cores { not (allowed.has(core) and @online.has(core)) }
   }
 
-  tested claim every core in 0..max_cores {
+  claim every core in 0..max_cores {
     @interrupts_on(core) == (old self).interrupts_on(core) + Int(result == some(core))
   }
 
@@ -91,7 +91,7 @@ pub simd fn Machine.release_interrupt(edit self, core: Core) fails NoInterrupt {
   claim never allocates
   claim @online == old @online
   claim fails == ((old self).interrupts_on(core) == 0)
-  tested claim every other in 0..max_cores {
+  claim every other in 0..max_cores {
     @interrupts_on(other) == (old self).interrupts_on(other) - Int(succeeds and other == core)
   }
 

@@ -1,7 +1,6 @@
 // Which of a machine's cores are siblings, share a cache, or share a memory group. It's worked out
 // once, so that choosing a core only has to look up a mask.
 
-import arrays
 import ./core_set { Core, CoreSet, max_cores }
 
 // How far one core is from another, nearest first.
@@ -48,11 +47,22 @@ pub type Layout {
   }
 
 // Sets that have no core in common. Each is stored once, and each core number has the position of
-// its own. A position past the end means that the core stands alone.
-type Partition { sets: List<CoreSet>, positions: [u8; max_cores] }
+// its own, if it's in one.
+type Partition { sets: List<CoreSet>, positions: [u16; max_cores] }
+
+const alone: u16 = max_cores  // No partition has a set at this position.
 
 inline fn Partition.set_of(self, core: Core) -> CoreSet {
   @sets.get(@positions[core]) else CoreSet.only(core)
+}
+
+// Whether each of its sets is inside one of the other's.
+fn Partition.is_inside(self, other: Partition) -> Bool {
+  for core in 0..max_cores {
+    if not other.set_of(core).has_all(@set_of(core)) { return false }
+  }
+
+  true
 }
 
 // Each core has to be in one cache and one memory group. A core with no sibling can be left out of
@@ -78,16 +88,14 @@ pub fn Layout.new(siblings: [CoreSet], caches: [CoreSet], memory_groups: [CoreSe
   if cores.without(grouped).first() is some(core) { fail :no_memory_group(core) }
 
   // Siblings are tried first, so one in another cache would be chosen over a core in this one.
-  var are_caches_nested = true
   for core in 0..max_cores {
     shared_by_both = cache_of.set_of(core).intersection(memory_group_of.set_of(core))
     if not shared_by_both.has_all(siblings_of.set_of(core)) { fail :split_siblings(core) }
-    if shared_by_both != cache_of.set_of(core) { are_caches_nested = false }
   }
 
   Layout {
     cores,
-    are_caches_nested,
+    are_caches_nested: cache_of.is_inside(memory_group_of),
     siblings: siblings_of,
     caches: cache_of,
     memory_groups: memory_group_of,
@@ -119,11 +127,23 @@ fn index_by_core(sets: [CoreSet]) -> (CoreSet, Partition) fails LayoutError {
     seen = seen.union(set)
   }
 
-  // If a core is in none of them, there are at most 255 sets, so 255 is past the end.
-  kept = sets.filter(set => not set.is_empty())
-  positions: [u8; max_cores] =
-    arrays.filled_by(core => u8(kept.find_where(set => set.has(core)) else 255))
-  (seen, Partition { sets: kept, positions })
+  var partition = Partition { sets: [], positions: [alone; max_cores] }
+  for core in 0..max_cores {
+    invariant partition.sets.size <= core
+    invariant every other in 0..max_cores {
+      partition.positions[other] == alone
+        or other < core and partition.positions[other] < partition.sets.size
+    }
+
+    invariant every done in 0..core { is_listed_as(done, sets, partition.set_of(done)) }
+
+    set = sets.first_where(set => set.has(core)) else continue
+    position = partition.sets.find(set) else partition.sets.size
+    if position == partition.sets.size { partition.sets.push(set) }
+    partition.positions[core] = u16(position)
+  }
+
+  (seen, partition)
 }
 
 // Whether found is the one of the sets that has this core, or else the core alone.
@@ -172,11 +192,24 @@ fn blocks(total: CoreCount, size: Int) -> List<CoreSet> {
   sets
 }
 
-pub fn Layout.siblings_of(self, core: Core) -> CoreSet { @siblings.set_of(core) }
+// These three claims only repeat the code, but the proof of Layout.new needs them.
+pub fn Layout.siblings_of(self, core: Core) -> CoreSet {
+  claim result == @siblings.set_of(core)
 
-pub fn Layout.cache_of(self, core: Core) -> CoreSet { @caches.set_of(core) }
+  @siblings.set_of(core)
+}
 
-pub fn Layout.memory_group_of(self, core: Core) -> CoreSet { @memory_groups.set_of(core) }
+pub fn Layout.cache_of(self, core: Core) -> CoreSet {
+  claim result == @caches.set_of(core)
+
+  @caches.set_of(core)
+}
+
+pub fn Layout.memory_group_of(self, core: Core) -> CoreSet {
+  claim result == @memory_groups.set_of(core)
+
+  @memory_groups.set_of(core)
+}
 
 // The nearest thing that two cores share.
 pub fn Layout.distance(self, from: Core, to: Core) -> Distance {

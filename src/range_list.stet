@@ -144,6 +144,7 @@ pub CoreSet is Shown {
 
         bit = left.trailing_zeros()
         core = 64 * index + bit
+        if size > list.size - 4 { panic("there are four bytes for each number") }
         list.store_le32(size, digits_of[core])
         size += 2 + Int(core > 9) + Int(core > 99)
         list[size - 1] = '-' - u8((ends.word(index) >> bit) & 1)  // A comma is one below a dash.

@@ -46,7 +46,7 @@ fn Machine.spare_after_replacing(self, all_lost: CoreSet, all_spare: CoreSet) ->
 
   var lost = copy all_lost, spare = copy all_spare
   while lost.first() is some(from) {
-    decreases lost.count()
+    decreases max_cores - (lost.first() else max_cores)
 
     to = @nearest(from, spare) else break
     length = @replaced_together(from, to, lost, spare)

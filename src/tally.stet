@@ -17,6 +17,22 @@ inline fn set_of(plane: Plane) -> CoreSet {
   CoreSet { word0: plane[0], word1: plane[1], word2: plane[2], word3: plane[3] }
 }
 
+inline fn toggled(a: Plane, b: Plane) -> Plane {
+  claim set_of(result) == set_of(a).toggled(set_of(b))
+
+  var plane = a
+  for i in 0..4 { plane[i] ^= b[i] }
+  plane
+}
+
+inline fn without(a: Plane, b: Plane) -> Plane {
+  claim set_of(result) == set_of(a).without(set_of(b))
+
+  var plane = a
+  for i in 0..4 { plane[i] &= ~b[i] }
+  plane
+}
+
 pub type Tally { planes: List<Plane>, depth: Int }
   where planes.size == max_planes and 0 <= depth <= max_planes
   claim every k in @depth..max_planes { set_of(@planes[k]).is_empty() }
@@ -86,33 +102,47 @@ pub inline fn Tally.lowest_by_words(self, cores: u64) -> u64 {
 
 // This and decrement go through every plane, since where a carry stops is hard to predict.
 pub inline fn Tally.increment(edit self, cores: CoreSet) {
-  tested claim every core in 0..max_cores {
+  claim every core in 0..max_cores {
     @count(core) == (old self).count(core) + Int(cores.has(core))
   }
 
   var carry = plane_of(cores)
-  for edit plane in @planes[..@depth] {
-    for i in 0..4 {
-      (plane[i], carry[i]) = (plane[i] ^ carry[i], plane[i] & carry[i])
+  for k in 0..@depth {
+    invariant every j in @depth..max_planes { set_of(@planes[j]).is_empty() }
+    invariant every core in 0..max_cores {
+      count_from(@planes, 0, core) + worth(set_of(carry).has(core), k)
+        == count_from(old @planes, 0, core) + Int(cores.has(core))
     }
+
+    proof plane_changes(@planes, k, toggled(@planes[k], carry), 0)
+    @planes[k] = toggled(@planes[k], carry)
+    carry = without(carry, @planes[k])
   }
 
   if set_of(carry).is_empty() { return }
   if @depth == max_planes { panic("a count fits in an Int") }
+  proof plane_changes(@planes, @depth, carry, 0)
   @planes[@depth] = carry
   @depth += 1
 }
 
 pub inline fn Tally.decrement(edit self, cores: CoreSet) {
-  tested claim every core in 0..max_cores {
+  claim every core in 0..max_cores {
     @count(core) == (old self).count(core) - Int(cores.has(core))
   }
 
   var borrow = plane_of(cores)
-  for edit plane in @planes[..@depth] {
-    for i in 0..4 {
-      (plane[i], borrow[i]) = (plane[i] ^ borrow[i], ~plane[i] & borrow[i])
+  for k in 0..@depth {
+    invariant every j in @depth..max_planes { set_of(@planes[j]).is_empty() }
+    invariant every core in 0..max_cores {
+      count_from(@planes, 0, core) - worth(set_of(borrow).has(core), k)
+        == count_from(old @planes, 0, core) - Int(cores.has(core))
     }
+
+    proof plane_changes(@planes, k, toggled(@planes[k], borrow), 0)
+    before = @planes[k]
+    @planes[k] = toggled(before, borrow)
+    borrow = without(borrow, before)
   }
 
   if not set_of(borrow).is_empty() { panic("a count of 0 is never decremented") }

@@ -1,7 +1,7 @@
 // The cores near one core, folded into a single word, where choosing among them takes a few
 // instructions and no branch.
 
-import ./core_set { Core, CoreSet, prefer_bits }
+import ./core_set { Core, CoreSet, max_cores, prefer_bits }
 import ./layout { Layout }
 
 // It's kept to 64 bytes, the size of a cache line.
@@ -27,7 +27,9 @@ pub fn Window.around(layout: Layout, core: Core) -> Window {
   }
 
   var unfold: u64 = 0
-  for first in block_starts(reach).cores() {
+  starts = block_starts(reach)
+  for first in 0..max_cores by 32 {
+    if not starts.has(first) { continue }
     bit = bit_of(first)
     unfold |= u64(first ^ bit) <<% (bit & 32)
   }

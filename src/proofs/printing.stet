@@ -39,3 +39,12 @@ proof fn run_is_added(list: [u8], first: Core, last: Core) {
   run_reads_back(first, last)
   parts_join(list, ',', run_text(first, last))  // The new range is one more item of the list.
 }
+
+// The round trip, for the plain printer and parser that the quick ones are tested against.
+pub fn plainly_reads_back(set: CoreSet) -> Bool {
+  claim succeeds and result
+
+  parsed = plain_parse(set.plain_text())
+  proof same_cores_are_equal(parsed, set)
+  parsed == set
+}
