@@ -108,7 +108,6 @@ pub inline fn Tally.increment(edit self, cores: CoreSet) {
 
   var carry = plane_of(cores)
   for k in 0..@depth {
-    invariant every j in @depth..max_planes { set_of(@planes[j]).is_empty() }
     invariant every core in 0..max_cores {
       count_from(@planes, 0, core) + worth(set_of(carry).has(core), k)
         == count_from(old @planes, 0, core) + Int(cores.has(core))
@@ -133,7 +132,6 @@ pub inline fn Tally.decrement(edit self, cores: CoreSet) {
 
   var borrow = plane_of(cores)
   for k in 0..@depth {
-    invariant every j in @depth..max_planes { set_of(@planes[j]).is_empty() }
     invariant every core in 0..max_cores {
       count_from(@planes, 0, core) - worth(set_of(borrow).has(core), k)
         == count_from(old @planes, 0, core) - Int(cores.has(core))
