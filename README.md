@@ -54,42 +54,70 @@ unless you say otherwise.
   `complement`, `prefer`, `first`, `first_around`, and `cores` for a loop. Print it with `"{set}"`,
   or with `write`, which needs no heap.
 
-Building a Layout and a Machine allocates about 32 KB, which they keep. After that only `"{set}"`
-and error messages use the heap. A Machine has no lock of its own, so guard it as you would your run
-queues. Check a core's number from outside with `Core.of(n)`, since one above 255 panics.
+A Layout and a Machine keep about 30 KB between them for 256 cores, and 4 KB for 16. Up to 2 KB of
+that is in the value itself, and the rest is allocated as they're built. After that only `"{set}"`
+and error messages use the heap. The package also has 9 KB of constant tables. A Machine has no lock
+of its own, so guard it as you would your run queues. Assigning and releasing interrupts use vector
+registers, as parsing may. Check a core's number from outside with `Core.of(n)`, since one above 255
+panics.
 
 ## Speed
-`nearest` and `nearest_idle` have no loop. Interrupt counts are stored a bit at a time across all
-the cores, so a choice takes one step for each bit of the counts. `remap` makes one choice for each
-core that was lost. These times are for 256 cores on a 2.7 GHz Xeon, from
+`nearest` and `nearest_idle` have no loop, and are compiled into their callers.
+- On a machine of up to 16 cores, one multiplication and one bit scan make the choice.
+- On a larger one, the task's memory group is folded into one word, and the other words are only
+  scanned if it has no core to offer. That takes a group that lies in one or two aligned blocks of
+  32 cores, as it does if siblings are adjacent, or 32, 64 or 128 apart. Otherwise just the cache or
+  the siblings are folded, and a choice beyond them takes up to about twice as long.
+
+Interrupt counts are stored a bit at a time across all the cores, so a choice takes one step for
+each bit of the counts. `remap` makes at most one choice for each core that was lost, and replaces
+cores in a row together once their cache has none to spare.
+
+These times are for 256 cores on a shared 2.1 GHz Xeon, and are the best from
 `stet build bench/main.stet -o tmp/bench && tmp/bench`.
 
 | Call | Time |
 |-|-|
-| `nearest_idle` | 11 to 15 ns, against 250 to 1,400 ns for a loop over the cores |
-| Assigning and releasing an interrupt, with 1,000 in place | 86 ns |
-| `remap` | 82 ns with 3 cores lost, and 2.3 µs with 120 |
-| Parsing or printing a list of 64 ranges | 1.6 µs |
+| `nearest_idle` | 7 to 13 ns, against 330 to 2,300 ns for a loop over the cores |
+| Assigning an interrupt and releasing it straight away, with 1,000 in place | 110 ns |
+| `remap` | 67 ns with 3 scattered cores lost, and 1.2 µs with 77 |
+| Printing a list of 64 ranges | 250 ns |
+| Parsing one | 840 ns |
+
+bench/load.stet plays a busy kernel: a million wake-ups, among which interrupts move, cores go
+offline and sets are remapped and printed. That takes about 17 ms on 256 cores, and 8 ms on 16.
 
 ## What's proved
-- A core that's chosen for a task or an interrupt is allowed and online, and `nearest_idle`'s is
-  idle too. The answer is none exactly when there's no such core.
-- No other such core is nearer to the task than the one chosen. If one shares the task's cache, so
-  does the chosen one. Neither of the two calls can panic.
-- An interrupt goes to a core that has the fewest among those that could take it. Assigning or
-  releasing one changes that core's count by one, and no other core's.
-- A remapped set has only allowed, online cores, and keeps all of those that it had. It has as many
-  cores as it had on this machine, or else every allowed, online core.
-- `"{set}"` parses back to the same bits, for every set. `parse` accepts exactly the well-formed
-  lists, and returns the cores that they name.
+- `nearest` and `nearest_idle` can't panic, and `remap` always ends.
+- Assigning or releasing an interrupt changes that core's count by one, and no other core's.
+  Releasing fails exactly when the core has none.
 - If `Layout.new` accepts your lists, each core has the siblings, cache and memory group that you
   listed for it.
+- Sets that you make with `only`, `of` or `range`, add to, remove from or combine have the cores
+  that they should, and `first` finds the lowest.
 
 The compiler also checks that choosing, remapping, parsing and `write` never allocate.
 
-These are only tested, mostly against a plain model on generated, irregular machines: how ties are
-broken, which includes spreading interrupts over caches and memory groups; that `remap` takes the
-nearest replacements; which layouts are accepted, and the one that `Layout.regular` builds; the
-positions in parse errors; and that `write` prints the same text as `"{set}"`. That choosing doesn't
-loop over cores is neither proved nor tested, but the benchmark would show it. Two things are
-checked as the code runs: that an interrupt count fits in an Int, and that none goes below 0.
+Three jobs have a plain version that's proved, and a quick one that callers get. That the two agree
+is **only tested**, so these rules aren't yet proved of the calls that you make:
+- A task's core is allowed and online, and no other such core is nearer. The answer is none exactly
+  when there's no such core.
+- `parse` accepts exactly the well-formed lists, and returns the cores that they name.
+- `"{set}"` parses back to the same bits, for every set.
+
+These rules are stated as claims, which the tests check on their calls:
+- `nearest_idle`'s core is idle too, and shares the task's cache if any core that could run it does.
+- An interrupt goes to an allowed, online core that has the fewest, or to none if there's no such
+  core.
+- A remapped set has only allowed, online cores, and keeps all of those that it had. It has as many
+  cores as it had on this machine, or else every allowed, online core.
+
+These are only tested too, mostly against a plain model on generated machines: how ties are broken,
+which includes spreading interrupts over caches and memory groups; that `remap` takes the nearest
+replacements; which layouts are accepted, and the one that `Layout.regular` builds; the positions in
+parse errors; and that `write` prints the same text as `"{set}"`. test/load.sh checks that an
+optimized build gives the same answers on the busy kernel's load as it did before it was tuned. That
+choosing doesn't loop over cores is neither proved nor tested, but the benchmark would show it.
+
+Some things are checked as the code runs: that an interrupt count fits in an Int and doesn't go
+below 0, and that a printed set fits its buffer and is valid text.
