@@ -2,9 +2,6 @@
 
 part range_list, proofs/counting, proofs/printing
 
-import arrays
-import hint
-
 pub const max_cores = 256
 
 pub type Core = Int where 0 <= it < max_cores
@@ -42,7 +39,13 @@ pub fn CoreSet.only(core: Core) -> CoreSet {
 }
 
 // With this table, adding a core to a set takes one instruction for each word.
-const lone_cores: [CoreSet; max_cores] = arrays.filled_by(core => plain_only(core))
+const lone_cores: [CoreSet; max_cores] = each_core_alone()
+
+fn each_core_alone() -> [CoreSet; max_cores] {
+  var sets = [CoreSet.empty(); max_cores]
+  for core in 0..max_cores { sets[core] = plain_only(core) }
+  sets
+}
 
 // The build checks the table, since a proof can't work out a loop that long.
 const are_lone_cores_right: Bool = has_each_core_alone(lone_cores)

@@ -2,7 +2,6 @@
 
 part interrupts, remap
 
-import hint
 import ./core_set { Core, CoreSet, max_cores }
 import ./lanes { SearchOrder }
 import ./layout { Layout }
@@ -123,7 +122,6 @@ fn Machine.nearest_by_rings(self, from: Core, allowed: CoreSet) -> Core? {
     every core in 0..max_cores { not (allowed.has(core) and @online.has(core)) }
   }
 
-  hint.no_inline()  // The rest of nearest is copied into each caller.
   usable = allowed.intersection(@online)
   if usable.has(from) { return from }
   usable

@@ -91,7 +91,6 @@ fn plain_parse(list: [u8]) -> CoreSet fails ParseError {
     every core in 0..max_cores { result.has(core) == names(list, core) }
   }
 
-  hint.no_inline()
   var set = CoreSet.empty(), at = 0
   if list.trim().is_empty() { return set }
   for item in list.split(',') {
@@ -158,8 +157,16 @@ pub CoreSet is Shown {
 }
 
 // Each core's number as text, from the lowest byte up.
-const digits_of: [u32; max_cores] =
-  arrays.filled_by(core => { "{core}".pad_end(4).bytes.load_le32(0) })
+const digits_of: [u32; max_cores] = digits_of_each_core()
+
+fn digits_of_each_core() -> [u32; max_cores] {
+  var digits = [u32(0); max_cores]
+  for core in 0..max_cores {
+    digits[core] = "{core}".pad_end(4).bytes.le32(0) else panic("it's padded to four bytes")
+  }
+
+  digits
+}
 
 // The cores that come just after the set's.
 inline fn CoreSet.shifted_up(self) -> CoreSet {

@@ -41,7 +41,6 @@ pub inline fn Machine.remap(self, set: CoreSet, allowed: CoreSet = CoreSet.all()
 
 // Each lost core, lowest first, takes the nearest spare one. Returns those that weren't taken.
 fn Machine.spare_after_replacing(self, all_lost: CoreSet, all_spare: CoreSet) -> CoreSet {
-  hint.no_inline()
   if all_lost.count() >= all_spare.count() { return CoreSet.empty() }
 
   var lost = copy all_lost, spare = copy all_spare
