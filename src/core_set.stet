@@ -213,10 +213,20 @@ inline fn zeros_before_first(word: u64) -> Int {
   word.trailing_zeros()
 }
 
+// How far up one core is from another, going round from the highest number to 0.
+pub spec fn steps_up(from: Int, to: Int) -> Int {
+  if from <= to { to - from } else { to + max_cores - from }
+}
+
 // The first core that's met going up from start, and then round from 0. That may be start itself.
 pub inline fn CoreSet.first_around(self, start: Core) -> Core? {
   claim if result is some(found) { @has(found) } else { @is_empty() }
   claim if @has(start) { result == some(start) }
+  claim if result is some(found) {
+    every core in 0..max_cores {
+      if @has(core) { steps_up(start, found) <= steps_up(start, core) }
+    }
+  }
 
   if @is_empty() { return none }
 

@@ -1,7 +1,7 @@
 // Which of a machine's cores are siblings, share a cache, or share a memory group. It's worked out
 // once, so that choosing a core only has to look up a mask.
 
-import ./core_set { Core, CoreSet, max_cores }
+import ./core_set { Core, CoreSet, max_cores, steps_up }
 
 // How far one core is from another, nearest first.
 pub table Distance | rank: Int {
@@ -218,4 +218,31 @@ pub fn Layout.distance(self, from: Core, to: Core) -> Distance {
   if @cache_of(from).has(to) { return :cache }
   if @memory_group_of(from).has(to) { return :memory_group }
   :remote
+}
+
+// The cores lie in five rings around each one. These are the distances, except that a cache which
+// spans memory groups is two rings, and a core is in the same ring as its siblings.
+pub spec fn Layout.ring(self, from: Core, to: Core) -> Int {
+  if @siblings_of(from).has(to) { return 0 }
+  if @cache_of(from).has(to) {
+    return if @memory_group_of(from).has(to) { 1 } else { 2 }
+  }
+
+  if @memory_group_of(from).has(to) { 3 } else { 4 }
+}
+
+// A task tries the cores in this order: ring by ring, and in each, going up from its last core.
+pub spec fn Layout.turn(self, from: Core, to: Core) -> Int {
+  max_cores * @ring(from, to) + steps_up(from, to)
+}
+
+// Whether the choice is the first of these cores in that order, or none if there aren't any.
+pub spec fn Layout.is_nearest(self, from: Core, cores: CoreSet, choice: Core?) -> Bool {
+  if choice is some(chosen) {
+    cores.has(chosen) and every core in 0..max_cores {
+      if cores.has(core) { @turn(from, chosen) <= @turn(from, core) }
+    }
+  } else {
+    every core in 0..max_cores { not cores.has(core) }
+  }
 }

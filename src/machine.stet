@@ -112,6 +112,7 @@ inline fn Machine.nearest_in_both(self, from: Core, allowed: CoreSet, idle: Core
 
 // The plain way to choose, which works for any layout.
 fn Machine.nearest_by_rings(self, from: Core, allowed: CoreSet) -> Core? {
+  claim @layout.is_nearest(from, allowed.intersection(@online), result)
   claim if result is some(chosen) {
     allowed.has(chosen) and @online.has(chosen) and every core in 0..max_cores {
       if allowed.has(core) and @online.has(core) {
