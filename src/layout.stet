@@ -45,6 +45,9 @@ pub type Layout {
       and @caches.set_of(core).has_all(@siblings.set_of(core))
       and @memory_groups.set_of(core).has_all(@siblings.set_of(core))
   }
+  claim if @are_caches_nested {
+    every core in 0..max_cores { @memory_groups.set_of(core).has_all(@caches.set_of(core)) }
+  }
 
 // Sets that have no core in common. Each is stored once, and each core number has the position of
 // its own, if it's in one.
@@ -58,6 +61,8 @@ inline fn Partition.set_of(self, core: Core) -> CoreSet {
 
 // Whether each of its sets is inside one of the other's.
 fn Partition.is_inside(self, other: Partition) -> Bool {
+  claim result == every core in 0..max_cores { other.set_of(core).has_all(@set_of(core)) }
+
   for core in 0..max_cores {
     if not other.set_of(core).has_all(@set_of(core)) { return false }
   }

@@ -52,3 +52,10 @@ pub proof fn subset_is_no_larger(subset: CoreSet, set: CoreSet) {
   set_splits(set, subset)
   same_cores_are_equal(set.intersection(subset), subset)
 }
+
+pub proof fn lowest_bit_is_first(word: u64) {
+  spec lowest = word.trailing_zeros()
+  claim 0 <= lowest <= 64 and (lowest == 64) == (word == 0)
+  claim word == 0 or has_bit(word, lowest)
+  claim every bit in 0..lowest { not has_bit(word, bit) }
+}
