@@ -6,7 +6,7 @@ import ./core_set { Core, CoreSet, max_cores }
 import ./lanes { SearchOrder }
 import ./layout { Layout }
 import ./tally { Tally }
-import ./window { Window }
+import ./window { Window, window_finds_nearest }
 
 pub type Machine {
   pub readonly layout: Layout,
@@ -18,6 +18,11 @@ pub type Machine {
   interrupts: InterruptCounts,
 }
   claim @layout.cores.has_all(@online)
+  claim every from, order in @orders { order.is_from(@layout, from) }
+  claim every from, window in @windows { window.is_around(@layout, from) }
+  claim if @are_groups_in_reach {
+    every from, window in @windows { window.leaves_only_remote(@layout, from) }
+  }
 
 pub data NoSuchCore { core: Core }
 
@@ -38,6 +43,10 @@ pub fn Machine.new(take layout: Layout) -> Machine {
   }
 
   for core, window in windows {
+    invariant if are_groups_in_reach {
+      every done in 0..core { windows[done].leaves_only_remote(layout, done) }
+    }
+
     near = layout.cache_of(core).union(layout.memory_group_of(core))
     if window.reach != near { are_groups_in_reach = false }
   }
@@ -81,8 +90,9 @@ pub fn Machine.bring_online(edit self, cores: CoreSet) fails NoSuchCore {
 pub inline fn Machine.nearest(self, from: Core, allowed: CoreSet) -> Core? {
   claim never allocates
   claim never panics
-  tested claim same as Machine.nearest_by_rings
-  tested claim if result is some(chosen) {
+  claim same as Machine.nearest_by_rings
+  claim @layout.is_nearest(from, allowed.intersection(@online), result)
+  claim if result is some(chosen) {
     allowed.has(chosen) and @online.has(chosen) and every core in 0..max_cores {
       if allowed.has(core) and @online.has(core) {
         @layout.distance(from, chosen).rank <= @layout.distance(from, core).rank
@@ -92,17 +102,27 @@ pub inline fn Machine.nearest(self, from: Core, allowed: CoreSet) -> Core? {
     every core in 0..max_cores { not (allowed.has(core) and @online.has(core)) }
   }
 
+  prove allowed.intersection(CoreSet.all()) == allowed
   @nearest_in_both(from, allowed, CoreSet.all())
 }
 
 // The sets are intersected as late as possible, since a small machine only reads one word of each.
 inline fn Machine.nearest_in_both(self, from: Core, allowed: CoreSet, idle: CoreSet) -> Core? {
+  claim @layout.is_nearest(from, allowed.intersection(idle).intersection(@online), result)
+
   if @orders.get(from) is some(order) {
+    proof lanes.order_finds_nearest(
+      order,
+      @layout,
+      from,
+      @online.intersection(idle).intersection(allowed),
+    )
     return order.nearest(@online.intersection(idle).intersection(allowed))
   }
 
   usable = allowed.intersection(idle).intersection(@online)
   if @windows.get(from) is some(window) {
+    proof window_finds_nearest(window, @layout, from, usable)
     if window.nearest(usable) is some(core) { return core }
     if @are_groups_in_reach { return usable.first_around(from) }
   }
@@ -136,7 +156,8 @@ fn Machine.nearest_by_rings(self, from: Core, allowed: CoreSet) -> Core? {
 pub inline fn Machine.nearest_idle(self, from: Core, allowed: CoreSet, idle: CoreSet) -> Core? {
   claim never allocates
   claim never panics
-  tested claim if result is some(chosen) {
+  claim @layout.is_nearest(from, allowed.intersection(idle).intersection(@online), result)
+  claim if result is some(chosen) {
     allowed.has(chosen)
       and @online.has(chosen)
       and idle.has(chosen)
@@ -152,7 +173,7 @@ pub inline fn Machine.nearest_idle(self, from: Core, allowed: CoreSet, idle: Cor
   }
 
   // A task never loses its cache while a core there could run it. This doesn't rely on the ranks.
-  tested claim every core in 0..max_cores {
+  claim every core in 0..max_cores {
     if @layout.cache_of(from).has(core)
         and allowed.has(core)
         and @online.has(core)

@@ -48,6 +48,10 @@ pub spec fn Window.is_around(self, layout: Layout, from: Int) -> Bool {
     and @upward == u64.max_value() <<% place(from)
 }
 
+pub spec fn Window.leaves_only_remote(self, layout: Layout, from: Int) -> Bool {
+  0 <= from < max_cores and @reach == layout.cache_of(from).union(layout.memory_group_of(from))
+}
+
 proof fn one_core_can_fold(core: Core) { claim can_fold(CoreSet.only(core)) }
 
 proof fn fold_keeps_cores_apart(set: CoreSet, reach: CoreSet, key: u64) {
