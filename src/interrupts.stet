@@ -15,12 +15,23 @@ type Tallies {
 }
 
 fn InterruptCounts.new(layout: Layout) -> InterruptCounts {
+  claim every core in 0..max_cores { result.at(:core, core) == 0 }
+  claim result.add_up(layout)
+
   is_one_word = CoreSet.range(0, 63).has_all(layout.cores)
-  if is_one_word { :stacked(Tally.new()) } else { :separate(Tallies {}) }
+  counts: InterruptCounts = if is_one_word { :stacked(Tally.new()) } else { :separate(Tallies {}) }
+  proof zeros_add_up(counts, layout)
+  counts
 }
 
 // The stacked counts that an interrupt on this core is part of.
 inline fn stacked_counts(layout: Layout, core: Core) -> CoreSet {
+  claim every level: Level {
+    every other in 0..64 {
+      result.has(64 * Int(level) + other) == level.around(layout, core).has(other)
+    }
+  }
+
   CoreSet {
     word0: CoreSet.only(core).word0,
     word1: layout.siblings_of(core).word0,
@@ -36,10 +47,27 @@ pub NoInterrupt is Shown {
 }
 
 pub inline fn Machine.interrupts_on(self, core: Core) -> Int {
+  claim never panics
+  claim result == @interrupts.at(:core, core)
+
   match @interrupts {
     :stacked(tally) => if core < 64 { tally.get(core) } else { 0 }
     :separate(counts) => counts.by_core.get(core)
   }
+}
+
+// How many interrupts these cores have between them.
+pub spec fn Machine.interrupts_in(self, cores: CoreSet) -> Int { @interrupts.total(cores) }
+
+// An interrupt goes to the core for which this is lowest.
+pub spec fn Machine.busyness(self, core: Core) -> (Int, Int, Int, Int, Int) {
+  (
+    @interrupts_on(core),
+    @interrupts_in(@layout.siblings_of(core)),
+    @interrupts_in(@layout.memory_group_of(core)),
+    @interrupts_in(@layout.cache_of(core)),
+    core,
+  )
 }
 
 // Gives an interrupt to the allowed, online core that has the fewest, and returns that core. A tie
@@ -47,8 +75,9 @@ pub inline fn Machine.interrupts_on(self, core: Core) -> Int {
 // returns none, and counts nothing, if no allowed core is online.
 pub simd fn Machine.assign_interrupt(edit self, allowed: CoreSet = CoreSet.all()) -> Core? {
   claim never allocates
+  claim never panics except [Tally.increment]  // That's only if a count outgrows an Int.
   claim @online == old @online
-  tested claim if result is some(chosen) {
+  claim if result is some(chosen) {
     allowed.has(chosen) and @online.has(chosen) and every core in 0..max_cores {
       if allowed.has(core) and @online.has(core) {
         (old self).interrupts_on(chosen) <= (old self).interrupts_on(core)
@@ -58,16 +87,29 @@ pub simd fn Machine.assign_interrupt(edit self, allowed: CoreSet = CoreSet.all()
     every core in 0..max_cores { not (allowed.has(core) and @online.has(core)) }
   }
 
+  claim if result is some(chosen) {
+    every core in 0..max_cores {
+      if allowed.has(core) and @online.has(core) {
+        (old self).busyness(chosen) <= (old self).busyness(core)
+      }
+    }
+  }
+
   claim every core in 0..max_cores {
     @interrupts_on(core) == (old self).interrupts_on(core) + Int(result == some(core))
   }
 
+  spec before = @interrupts
+  proof counts_give_busyness(self)
   usable = allowed.intersection(@online)
   match edit @interrupts {
     :stacked(tally) => {
       if usable.word0 == 0 { return none }
       chosen = tally.lowest_by_words(usable.word0).trailing_zeros()
+      proof core_set.lowest_bit_is_first(tally.lowest_by_words(usable.word0))
+      prove before.is_quietest(usable, chosen)
       tally.increment(stacked_counts(@layout, chosen))
+      proof change_adds_up(before, :stacked(tally), @layout, chosen, 1)
       chosen
     }
     :separate(counts) => {
@@ -75,11 +117,13 @@ pub simd fn Machine.assign_interrupt(edit self, allowed: CoreSet = CoreSet.all()
       quietest = counts.by_siblings.lowest(quietest)
       quietest = counts.by_memory_group.lowest(quietest)
       chosen = try counts.by_cache.lowest(quietest).first()
+      prove before.is_quietest(usable, chosen)
 
       counts.by_core.increment(CoreSet.only(chosen))
       counts.by_siblings.increment(@layout.siblings_of(chosen))
       counts.by_memory_group.increment(@layout.memory_group_of(chosen))
       counts.by_cache.increment(@layout.cache_of(chosen))
+      proof change_adds_up(before, :separate(counts), @layout, chosen, 1)
       chosen
     }
   }
@@ -89,6 +133,7 @@ pub simd fn Machine.assign_interrupt(edit self, allowed: CoreSet = CoreSet.all()
 // again.
 pub simd fn Machine.release_interrupt(edit self, core: Core) fails NoInterrupt {
   claim never allocates
+  claim never panics
   claim @online == old @online
   claim fails == ((old self).interrupts_on(core) == 0)
   claim every other in 0..max_cores {
@@ -97,6 +142,8 @@ pub simd fn Machine.release_interrupt(edit self, core: Core) fails NoInterrupt {
 
   if @interrupts_on(core) == 0 { fail NoInterrupt { core } }
 
+  spec before = @interrupts
+  proof interrupt_is_counted(before, @layout, core)
   match edit @interrupts {
     :stacked(tally) => tally.decrement(stacked_counts(@layout, core))
     :separate(counts) => {
@@ -106,4 +153,6 @@ pub simd fn Machine.release_interrupt(edit self, core: Core) fails NoInterrupt {
       counts.by_cache.decrement(@layout.cache_of(core))
     }
   }
+
+  proof change_adds_up(before, @interrupts, @layout, core, -1)
 }

@@ -1,10 +1,10 @@
 // A running machine: its layout, which of its cores are online, and the choices among those.
 
-part interrupts, remap
+part interrupts, remap, proofs/totals
 
 import ./core_set { Core, CoreSet, max_cores }
 import ./lanes { SearchOrder }
-import ./layout { Layout }
+import ./layout { Layout, sharing_is_mutual }
 import ./tally { Tally }
 import ./window { Window, window_finds_nearest }
 
@@ -18,6 +18,7 @@ pub type Machine {
   interrupts: InterruptCounts,
 }
   claim @layout.cores.has_all(@online)
+  claim @interrupts.add_up(@layout)
   claim every from, order in @orders { order.is_from(@layout, from) }
   claim every from, window in @windows { window.is_around(@layout, from) }
   claim if @are_groups_in_reach {

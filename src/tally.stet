@@ -74,7 +74,9 @@ pub inline fn Tally.lowest(self, cores: CoreSet) -> CoreSet {
   claim cores.has_all(result) and result.is_empty() == cores.is_empty()
   claim every low in 0..max_cores {
     every core in 0..max_cores {
-      if result.has(low) and cores.has(core) { @count(low) <= @count(core) }
+      if result.has(low) and cores.has(core) {
+        @count(low) + Int(not result.has(core)) <= @count(core)
+      }
     }
   }
 
@@ -92,9 +94,33 @@ pub inline fn Tally.lowest(self, cores: CoreSet) -> CoreSet {
 // Takes the tally as four counts for each of 64 cores, with one count in each word. Of the cores
 // in this word, it keeps those with the lowest first count, then the lowest second, and so on.
 pub inline fn Tally.lowest_by_words(self, cores: u64) -> u64 {
+  claim result & ~cores == 0 and (result == 0) == (cores == 0)
+  claim @are_lowest_by_words(4, result, cores)
+
   var lowest = cores
   for i in 0..4 {
-    for k in reverse 0..@depth { lowest = prefer_bits(lowest, ~@planes[k][i]) }
+    invariant lowest & ~cores == 0 and (lowest == 0) == (cores == 0)
+    invariant @are_lowest_by_words(i, lowest, cores)
+
+    lowest = @lowest_in_word(i, lowest)
+  }
+
+  lowest
+}
+
+inline fn Tally.lowest_in_word(self, i: Int, cores: u64) -> u64 {
+  require 0 <= i < 4
+  claim result & ~cores == 0 and (result == 0) == (cores == 0)
+  claim are_lowest_in_word(@planes, 0, i, result, cores)
+
+  var lowest = cores
+  proof empty_planes_count_nothing(@planes, @depth)
+  for k in reverse 0..@depth {
+    invariant lowest & ~cores == 0 and (lowest == 0) == (cores == 0)
+    invariant are_lowest_in_word(@planes, k, i, lowest, cores)
+
+    proof plane_narrows_word(@planes, k, i, lowest, cores)
+    lowest = prefer_bits(lowest, ~@planes[k][i])
   }
 
   lowest
@@ -126,6 +152,8 @@ pub inline fn Tally.increment(edit self, cores: CoreSet) {
 }
 
 pub inline fn Tally.decrement(edit self, cores: CoreSet) {
+  proved require every core in 0..max_cores { not cores.has(core) or @count(core) > 0 }
+  claim never panics
   claim every core in 0..max_cores {
     @count(core) == (old self).count(core) - Int(cores.has(core))
   }
@@ -143,6 +171,7 @@ pub inline fn Tally.decrement(edit self, cores: CoreSet) {
     borrow = without(borrow, before)
   }
 
+  proof counts_fit_in_depth(@planes, 0, @depth)
   if not set_of(borrow).is_empty() { panic("a count of 0 is never decremented") }
   if @depth > 0 and set_of(@planes[@depth - 1]).is_empty() { @depth -= 1 }
 }

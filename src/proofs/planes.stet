@@ -43,3 +43,60 @@ spec fn are_lowest(planes: [Plane], k: Int, lowest: CoreSet, cores: CoreSet) -> 
     }
   }
 }
+
+// The same for the 64 counts in word i.
+spec fn are_lowest_in_word(planes: [Plane], k: Int, i: Int, lowest: u64, cores: u64) -> Bool {
+  require 0 <= i < 4
+
+  every low in 0..64 {
+    every core in 0..64 {
+      if has_bit(lowest, low) and has_bit(cores, core) {
+        count_from(planes, k, 64 * i + low) + Int(not has_bit(lowest, core))
+          <= count_from(planes, k, 64 * i + core)
+      }
+    }
+  }
+}
+
+proof fn plane_narrows_word(planes: [Plane], k: Int, i: Int, lowest: u64, cores: u64) {
+  require 0 <= k < planes.size, 0 <= i < 4, lowest & ~cores == 0
+  require are_lowest_in_word(planes, k + 1, i, lowest, cores)
+  claim are_lowest_in_word(planes, k, i, prefer_bits(lowest, ~planes[k][i]), cores)
+
+  prove every core in 0..64 {
+    count_from(planes, k, 64 * i + core)
+      == Int(has_bit(planes[k][i], core)) + 2 * count_from(planes, k + 1, 64 * i + core)
+  }
+}
+
+// How much higher b's count is than a's, in the first of these words where they differ.
+pub spec fn Tally.lead(self, words: Int, a: Int, b: Int) -> Int {
+  require 0 <= a < 64, 0 <= b < 64
+
+  if words > 0 and @count(a) != @count(b) { return @count(b) - @count(a) }
+  if words > 1 and @count(64 + a) != @count(64 + b) { return @count(64 + b) - @count(64 + a) }
+  if words > 2 and @count(128 + a) != @count(128 + b) { return @count(128 + b) - @count(128 + a) }
+  if words > 3 { @count(192 + b) - @count(192 + a) } else { 0 }
+}
+
+pub spec fn Tally.are_lowest_by_words(self, words: Int, lowest: u64, cores: u64) -> Bool {
+  every low in 0..64 {
+    every core in 0..64 {
+      if has_bit(lowest, low) and has_bit(cores, core) {
+        @lead(words, low, core) >= Int(not has_bit(lowest, core))
+      }
+    }
+  }
+}
+
+proof fn counts_fit_in_depth(planes: [Plane], k: Int, depth: Int) {
+  require 0 <= k <= depth, every j in depth..planes.size { set_of(planes[j]).is_empty() }
+  decreases depth - k
+  claim every core in 0..max_cores { count_from(planes, k, core) < worth(true, depth - k) }
+
+  if k < depth {
+    counts_fit_in_depth(planes, k + 1, depth)
+  } else {
+    empty_planes_count_nothing(planes, k)
+  }
+}
