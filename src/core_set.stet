@@ -246,14 +246,21 @@ pub type RunLength = Int where 1 <= it <= 64
 
 // How many cores in a row the set has, from one that's taken to be in it to the end of that word.
 internal inline fn CoreSet.run_length(self, first: Core) -> RunLength {
+  claim first % 64 + result <= 64
+  claim every core in 0..max_cores { not first < core < first + result or @has(core) }
+
+  proof ones_follow(@word(first / 64), first % 64)
   1 + (~(@word(first / 64) >> (first % 64) >> 1)).trailing_zeros()
 }
 
 // That many cores in a row, as far as the end of the first one's word.
 pub inline fn run_of(first: Core, length: RunLength) -> CoreSet {
-  claim result.has(first)
+  claim every core in 0..max_cores {
+    result.has(core) == (first <= core < first + length and core / 64 == first / 64)
+  }
 
   ones = u64.max_value() >> (64 - length)
+  proof product_is_a_run(first, length)
   from_words(index => CoreSet.only(first).word(index) *% ones)
 }
 

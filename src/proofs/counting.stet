@@ -10,7 +10,7 @@ proof fn one_bit_counts_once(word: u64, bit: Int) {
     == word.count_ones() - Int(has_bit(word, bit)) by bits
 }
 
-proof fn one_core_counts_once(set: CoreSet, core: Core) {
+pub proof fn one_core_counts_once(set: CoreSet, core: Core) {
   claim set.union(CoreSet.only(core)).count() == set.count() + Int(not set.has(core))
   claim set.without(CoreSet.only(core)).count() == set.count() - Int(set.has(core))
 
@@ -59,3 +59,46 @@ pub proof fn lowest_bit_is_first(word: u64) {
   claim word == 0 or has_bit(word, lowest)
   claim every bit in 0..lowest { not has_bit(word, bit) }
 }
+
+proof fn ones_follow(word: u64, first: Int) {
+  spec last = first + (~(word >> first >> 1)).trailing_zeros()
+
+  require 0 <= first < 64
+
+  claim last < 64 and every bit in 0..64 { not first < bit <= last or has_bit(word, bit) } by {
+    cases first
+  }
+}
+
+proof fn product_is_a_shift(word: u64, bit: Int) {
+  require 0 <= bit < 64
+  claim (u64(1) <<% bit) *% word == word <<% bit by { cases bit }
+}
+
+proof fn product_is_a_run(first: Core, length: RunLength) {
+  spec ones = u64.max_value() >> (64 - length)
+  spec run = ones <<% (first % 64)
+  claim every index in 0..4 {
+    CoreSet.only(first).word(index) *% ones == if index == first / 64 { run } else { 0 }
+  }
+
+  claim every bit in 0..64 {
+    has_bit(run, bit) == (first % 64 <= bit < first % 64 + length)
+  }
+
+  product_is_a_shift(ones, first % 64)
+  prove every index in 0..4 {
+    CoreSet.only(first).word(index) == if index == first / 64 { u64(1) <<% (first % 64) } else { 0 }
+  }
+}
+
+pub proof fn only_empty_counts_zero(set: CoreSet) {
+  claim set.count() >= 0 and (set.count() == 0) == set.is_empty()
+
+  only_zero_has_no_ones(set.word0)
+  only_zero_has_no_ones(set.word1)
+  only_zero_has_no_ones(set.word2)
+  only_zero_has_no_ones(set.word3)
+}
+
+proof fn only_zero_has_no_ones(word: u64) { claim (word.count_ones() == 0) == (word == 0) by bits }
