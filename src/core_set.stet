@@ -1,6 +1,6 @@
 // A set of cores in four words. Core n is bit n % 64 of word n / 64.
 
-part range_list, proofs/counting, proofs/printing
+part range_list, proofs/counting, proofs/parsing, proofs/printing
 
 pub const max_cores = 256
 

@@ -38,19 +38,31 @@ pub spec fn names(list: [u8], core: Int) -> Bool {
 // whitespace around them. A blank list is the empty set.
 pub fn CoreSet.parse(list: [u8]) -> CoreSet fails ParseError {
   claim never allocates
-  tested claim same as plain_parse
+  claim never panics
+  claim succeeds == is_range_list(list)
+  claim if succeeds {
+    every core in 0..max_cores { result.has(core) == names(list, core) }
+  }
 
+  claim same as plain_parse
+
+  proof if parse_tidy(list) is some(set) { plain_parse_agrees(list, set) }
   parse_tidy(list) else plain_parse(list)
 }
 
 // Reads a list as it's usually written, in one pass. It gives up at anything else, such as
 // whitespace before the end, or a mistake.
 inline fn parse_tidy(list: [u8]) -> CoreSet? {
+  claim if result is some(set) { is_list_of(list, set) }
+
   var set = CoreSet.empty(), at: Size = 0
   loop {
     decreases list.size - at
+    invariant at <= list.size and is_read_before(list, at, set)
 
+    spec start = at
     first = try read_core(list, edit at)
+    spec dash = at
     var last = first
     if at < list.size and list[at] == '-' {
       at += 1
@@ -58,6 +70,7 @@ inline fn parse_tidy(list: [u8]) -> CoreSet? {
       if last < first { return none }
     }
 
+    proof range_is_read(list, start, dash, at, set, first, last)
     set = set.union(CoreSet.range(first, last))
     if at >= list.size { return set }
     if list[at] != ',' {
@@ -70,9 +83,14 @@ inline fn parse_tidy(list: [u8]) -> CoreSet? {
 
 // Reads from one to three digits, and moves past them.
 inline fn read_core(list: [u8], edit at: Size) -> Core? {
+  claim if result is some(core) { old at < at <= list.size and spells(list[old at..at], core) }
+
+  spec start = at
   var number = try digit_at(list, at)
   at += 1
   for _ in 0..2 {
+    invariant start < at <= list.size and spells(list[start..at], number)
+
     number = 10 * number + (digit_at(list, at) else break)
     at += 1
   }
