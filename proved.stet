@@ -4,9 +4,11 @@ import ./src/core_set { CoreSet }
 
 // Printing any set and parsing it back gives the same bits.
 pub fn reads_back(set: CoreSet) -> Bool {
-  tested claim succeeds and result
+  claim succeeds and result
 
-  CoreSet.parse(set.text()) == set
+  text = "{set}"
+  proof core_set.listing_reads_back(set, text)
+  CoreSet.parse(text) == set
 }
 
 // Printing allocates nothing, as long as the caller's closure doesn't.

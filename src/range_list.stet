@@ -144,34 +144,115 @@ fn parse_core(field: [u8], at: Int) -> Core {
   digits.parse_digits_max(10, max_cores - 1) else fail ParseError.core_too_high(at)
 }
 
+// What's printed for one core: its number if it starts or ends a run, and then a dash or a comma.
+spec fn CoreSet.piece(self, core: Core) -> [u8] {
+  if @ends_run(core) { return decimal(core) + [','] }
+  if @starts_run(core) { decimal(core) + ['-'] } else { [] }
+}
+
+spec fn CoreSet.starts_run(self, core: Core) -> Bool {
+  @has(core) and (core == 0 or not @has(core - 1))
+}
+
+spec fn CoreSet.ends_run(self, core: Core) -> Bool {
+  @has(core) and (core == max_cores - 1 or not @has(core + 1))
+}
+
+spec fn CoreSet.pieces_below(self, end: Int) -> [u8] {
+  decreases end
+
+  if 0 < end <= max_cores { @pieces_below(end - 1) + @piece(end - 1) } else { [] }
+}
+
+// A set's text, which is all of its pieces without the last comma.
+pub spec fn CoreSet.listing(self) -> [u8] {
+  opaque
+
+  pieces = @pieces_below(max_cores)
+  pieces[..max(pieces.size - 1, 0)]
+}
+
 // Each run of cores is one range, lowest first, and the empty set is an empty text.
 pub CoreSet is Shown {
   fn text(self) -> Text {
     claim terminates
-    tested claim same as CoreSet.plain_text
+    claim never panics
+    claim result == @listing()
+    claim same as CoreSet.plain_text
 
-    // A number is printed for each core that starts or ends a run, and then a dash or a comma.
     ends = @without(@shifted_down())
     printed = ends.union(@without(@shifted_up()))
     var list = List.filled(4 * printed.count(), u8(0)), size: Size = 0
     for index in 0..4 {
-      var left = printed.word(index)
-      while left != 0 {
-        decreases left
+      invariant size + 4 * printed.count_from(index) <= list.size
+      invariant list[..size] == @pieces_below(64 * index)
 
-        bit = left.trailing_zeros()
-        core = 64 * index + bit
-        if size > list.size - 4 { panic("there are four bytes for each number") }
-        list.store_le32(size, digits_of[core])
-        size += 2 + Int(core > 9) + Int(core > 99)
-        list[size - 1] = '-' - u8((ends.word(index) >> bit) & 1)  // A comma is one below a dash.
-        left &= left - 1
-      }
+      @put_word(index, printed.word(index), ends.word(index), edit list, edit size)
     }
 
     list.truncate(max(size - 1, 0))
+    proof listing_is_ascii(self)
+    prove list == @listing() by { unfold @listing() }
     list.into_text() else panic("a range list is ASCII")
   }
+}
+
+// Adds the pieces for one word, given its cores that start or end a run, and those that end one.
+inline fn CoreSet.put_word(
+  self,
+  index: WordIndex,
+  printed: u64,
+  ends: u64,
+  edit list: [u8],
+  edit size: Size,
+) {
+  proved require every bit in 0..64 {
+    has_bit(ends, bit) == @ends_run(64 * index + bit)
+      and has_bit(printed, bit) == (has_bit(ends, bit) or @starts_run(64 * index + bit))
+  }
+
+  proved require size + 4 * printed.count_ones() <= list.size
+  proved require list[..size] == @pieces_below(64 * index)
+  claim never panics
+  claim size <= old size + 4 * printed.count_ones()
+  claim list[..size] == @pieces_below(64 * index + 64)
+
+  var left = printed
+  spec var done = 0
+  while left != 0 {
+    decreases left
+    invariant 0 <= done <= 64 and every bit in 0..64 {
+      has_bit(left, bit) == (done <= bit and has_bit(printed, bit))
+    }
+
+    invariant size + 4 * left.count_ones() <= old size + 4 * printed.count_ones()
+    invariant list[..size] == @pieces_below(64 * index + done)
+
+    bit = left.trailing_zeros()
+    proof lowest_bit_is_first(left)
+    proof no_pieces_between(self, 64 * index + done, 64 * index + bit)
+    separator = '-' - u8((ends >> bit) & 1)  // A comma is one below a dash.
+    prove @piece(64 * index + bit) == decimal(64 * index + bit) + [separator]
+    put_number(64 * index + bit, separator, edit list, edit size)
+    proof lowest_bit_is_cleared(left)
+    left &= left - 1
+    spec done = bit + 1
+  }
+
+  proof no_pieces_between(self, 64 * index + done, 64 * index + 64)
+}
+
+inline fn put_number(core: Core, separator: u8, edit list: [u8], edit size: Size) {
+  proved require size + 4 <= list.size
+  claim never panics
+  claim size <= old size + 4
+  claim list[..size] == (old list)[..old size] + decimal(core) + [separator]
+
+  if size > list.size - 4 { panic("there are four bytes for each number") }
+  proof digits_are_right(core)
+  list.store_le32(size, digits_of[core])
+  size += 2 + Int(core > 9) + Int(core > 99)
+  list[size - 1] = separator
 }
 
 // Each core's number as text, from the lowest byte up.
@@ -186,13 +267,34 @@ fn digits_of_each_core() -> [u32; max_cores] {
   digits
 }
 
+// The build checks the table, for the proof of text.
+const is_digit_table_right: Bool = has_digits_of_each_core(digits_of)
+
+fn has_digits_of_each_core(digits: [u32; max_cores]) -> Bool {
+  claim if result {
+    every core in 0..max_cores { decimal(core).is_prefix_of(digits[core].le_bytes()) }
+  }
+
+  for core in 0..max_cores {
+    if not digits[core].le_bytes().starts_with("{core}") { return false }
+  }
+
+  true
+}
+
 // The cores that come just after the set's.
 inline fn CoreSet.shifted_up(self) -> CoreSet {
+  claim every core in 0..max_cores { result.has(core) == (core > 0 and @has(core - 1)) }
+
   from_words(index => (@word(index) <<% 1) | (if index == 0 { 0 } else { @word(index - 1) >> 63 }))
 }
 
 // The cores that come just before the set's.
 inline fn CoreSet.shifted_down(self) -> CoreSet {
+  claim every core in 0..max_cores {
+    result.has(core) == (core < max_cores - 1 and @has(core + 1))
+  }
+
   from_words(index => (@word(index) >> 1) | (if index == 3 { 0 } else { @word(index + 1) <<% 63 }))
 }
 
@@ -200,20 +302,27 @@ fn CoreSet.plain_text(self) -> Text {
   claim terminates
   claim is_range_list(result)
   claim every core in 0..max_cores { names(result, core) == @has(core) }
+  claim result == @listing()
 
   var list = "", left = self
+  spec var done = 0
   while left.take_run() is some((first, last)) {
     decreases max_cores - (left.first() else max_cores)
     invariant every core in 0..max_cores {
       @has(core) == (left.has(core) or list.size > 0 and names(list, core))
     }
 
+    invariant @is_rest(left, done) and @is_listed_below(list, done)
+
     spec before = list.bytes
+    proof run_is_listed(self, before, done, first, last)
+    spec done = last + 1
     if not list.is_empty() { list.push(',') }
     if first == last { list.add("{first}") } else { list.add("{first}-{last}") }
     proof run_is_added(before, first, last)
   }
 
+  proof listing_is_complete(self, list, done)
   list
 }
 
@@ -252,6 +361,8 @@ fn CoreSet.take_run(edit self) -> (Core, Core)? {
   claim if result is some((first, last)) {
     (old self).first() == some(first) and every core in 0..=last { not @has(core) }
   }
+
+  claim if result is some((_, last)) { (old self).ends_run(last) }
 
   first = try @first()
   end = @complement().without(below(first)).first() else max_cores

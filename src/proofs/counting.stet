@@ -60,6 +60,14 @@ pub proof fn lowest_bit_is_first(word: u64) {
   claim every bit in 0..lowest { not has_bit(word, bit) }
 }
 
+proof fn lowest_bit_is_cleared(word: u64) {
+  require word != 0
+  claim (word & (word - 1)).count_ones() == word.count_ones() - 1 by bits
+  claim every bit in 0..64 {
+    has_bit(word & (word - 1), bit) == (has_bit(word, bit) and bit != word.trailing_zeros())
+  } by bits
+}
+
 proof fn ones_follow(word: u64, first: Int) {
   spec last = first + (~(word >> first >> 1)).trailing_zeros()
 
