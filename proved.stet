@@ -11,6 +11,24 @@ pub fn reads_back(set: CoreSet) -> Bool {
   CoreSet.parse(text) == set
 }
 
+// The characters that write pushes are the same text, and parse back too.
+pub fn written_reads_back(set: CoreSet) -> Bool {
+  claim succeeds and result
+
+  list = written(set)
+  proof core_set.listing_reads_back(set, list)
+  list == "{set}".bytes and CoreSet.parse(list) == set
+}
+
+fn written(set: CoreSet) -> List<u8> {
+  claim never panics
+  claim result == set.listing()
+
+  var list = List<u8>()
+  set.write(character => list.push(character))
+  list
+}
+
 // Printing allocates nothing, as long as the caller's closure doesn't.
 pub fn print_to_stack(set: CoreSet) -> [u8; 1024] {
   claim never allocates

@@ -331,17 +331,42 @@ pub fn CoreSet.write(self, push: fn(Ascii)) {
   claim terminates
 
   var left = self
+  var sent: Sent = proof_only([])
+  spec var done = 0
+  proof if @is_empty() { listing_is_complete(self, sent, done) }
   while left.take_run() is some((first, last)) {
     decreases max_cores - (left.first() else max_cores)
+    invariant @is_rest(left, done) and @is_written(left, done, sent)
 
-    first.write_digits(10, push)
+    proof run_is_written(self, done, sent, first, last, left)
+    send_number(first, push, edit sent)
     if last > first {
-      push('-')
-      last.write_digits(10, push)
+      send('-', push, edit sent)
+      send_number(last, push, edit sent)
     }
 
-    if not left.is_empty() { push(',') }
+    if not left.is_empty() { send(',', push, edit sent) }
+    spec done = last + 1
   }
+
+  prove sent == @listing()
+}
+
+// All that write has pushed so far. Only its proof keeps this.
+type Sent = ProofOnly<List<u8>>
+
+inline fn send(character: Ascii, push: fn(Ascii), edit sent: Sent) {
+  push(character)
+  sent = proof_only(sent + [character])
+}
+
+// It has no loop, so that a proof can follow what each digit does to the caller's buffer.
+inline fn send_number(core: Core, push: fn(Ascii), edit sent: Sent) {
+  claim sent == old sent + decimal(core)
+
+  if core > 99 { send(Ascii('0' + core / 100), push, edit sent) }
+  if core > 9 { send(Ascii('0' + core / 10 % 10), push, edit sent) }
+  send(Ascii('0' + core % 10), push, edit sent)
 }
 
 // Removes the lowest run of consecutive cores, and returns its two ends.

@@ -109,6 +109,36 @@ proof fn listing_is_complete(set: CoreSet, list: [u8], end: Int) {
   no_pieces_between(set, end, max_cores)
 }
 
+spec fn comma_before(rest: CoreSet) -> [u8] {
+  if rest.is_empty() { [] } else { [','] }
+}
+
+// Whether this is what write has sent once it has dealt with the numbers below end.
+spec fn CoreSet.is_written(self, rest: CoreSet, end: Int, sent: [u8]) -> Bool {
+  sent == if rest.is_empty() { @listing() } else { @pieces_below(end) }
+}
+
+proof fn run_is_written(
+  set: CoreSet,
+  start: Int,
+  sent: [u8],
+  first: Core,
+  last: Core,
+  rest: CoreSet,
+) {
+  require 0 <= start <= first <= last, sent == set.pieces_below(start)
+  require set.starts_run(first), set.is_rest(rest, last + 1)
+  require every core in start..=last { set.has(core) == (first <= core) }
+  claim set.is_written(rest, last + 1, sent + run_text(first, last) + comma_before(rest))
+
+  no_pieces_between(set, start, first)
+  if first < last { no_pieces_between(set, first + 1, last) }
+  prove set.pieces_below(last + 1) == sent + run_text(first, last) + [',']
+  if rest.is_empty() {
+    listing_is_complete(set, sent + run_text(first, last), last + 1)
+  }
+}
+
 // Goes on from a list of the runs below start, and adds one run at a time.
 proof fn rest_is_named(set: CoreSet, list: [u8], start: Int) {
   spec rest = set.without(below(start))
