@@ -1,0 +1,88 @@
+#!/usr/bin/env python3
+# Checks that choosing never goes through the cores one by one. Such a loop would give the same
+# answers, so this limits the work that each call does, as `stet eval --cost` counts it. The count
+# is the same on every run, however busy the host is.
+
+import itertools
+import json
+import subprocess
+import sys
+
+REPEATS = 20
+
+# Between them, these take each way of choosing a core, and both ways of counting interrupts.
+LAYOUTS = [
+    "Layout.regular(2, 2, 2, 2)",    # It fits in lanes.
+    "Layout.regular(2, 2, 8, 2)",    # It fits in one word.
+    "Layout.regular(4, 4, 8, 2)",    # Every memory group can be folded.
+    "Layout.regular(2, 4, 16, 2)",   # Only the caches can.
+    "Layout.regular(1, 1, 2, 128)",  # Not even the siblings can.
+]
+
+# The first and last cores, and one that a small machine doesn't have.
+SOURCES = ["0", "last", "255"]
+
+# A loop that stops at a match is slow on a sparse set, and one over the members on a dense set.
+SETS = [
+    "CoreSet.empty()",
+    "CoreSet.only(last / 2)",
+    "CoreSet.only(last)",
+    "CoreSet.range(1, last - 1)",
+    "CoreSet.range(last / 2 + 1, last)",
+    "CoreSet.all()",
+]
+
+# The most work that a call may do on each of the layouts. A pass of any loop counts as 8 or more,
+# and each limit leaves too little room for a loop over that machine's cores.
+SCAN = [32, 32, 32, 32, 32]
+NEAREST = [150, 150, 64, 160, 160]
+INTERRUPT = [680, 680, 1400, 1500, 1700]
+REMAP = [280, 280, 280, 400, 400]
+
+LIMITS = {
+    "_ = set.first()": SCAN,
+    "_ = set.first_around(from)": SCAN,
+    "_ = machine.nearest(from, set)": NEAREST,
+    "_ = machine.nearest_idle(from, CoreSet.all(), set)": NEAREST,
+    "_ = machine.nearest_idle(from, set, CoreSet.all())": NEAREST,
+    "if machine.assign_interrupt(set) is some(core) { machine.release_interrupt(core) }": INTERRUPT,
+    # These lose one core at most, however many they keep.
+    "_ = machine.remap(CoreSet.only(from), set)": REMAP,
+    "_ = machine.remap(set, CoreSet.only(last / 2).complement())": REMAP,
+}
+
+
+# Returns the work of one call, for each layout, source and set. Each case also runs with no calls,
+# so that building its machine isn't counted.
+def work_by_case(call):
+    line = "; ".join([
+        f"var machine = Machine.new(each({', '.join(LAYOUTS)}))",
+        "last = machine.online.count() - 1",
+        "_ = machine.assign_interrupt()",
+        f"from = each({', '.join(SOURCES)})",
+        f"set = each({', '.join(SETS)})",
+        f"for _ in 0..each(0, {REPEATS}) {{ {call} }}",
+    ])
+    command = ["stet", "eval", "coresets.stet", "--cost", "--json", line]
+    [report] = json.loads(subprocess.check_output(command))["lines"]
+    work = {tuple(run["choices"]): run["work"] for run in report["cases"]}
+    assert all(run["ending"] == "finished" for run in report["cases"]), report
+
+    return {
+        case: (work[(*case, str(REPEATS))] - work[(*case, "0")]) // REPEATS
+        for case in itertools.product(LAYOUTS, SOURCES, SETS)
+    }
+
+
+problems = []
+if min(work_by_case("for core in 0..16 { _ = set.word0 >> core }").values()) < 16 * 8:
+    problems.append("a loop counts as less work than it did, so the limits have to be set again")
+
+for call, limits in LIMITS.items():
+    for (layout, source, cores), work in work_by_case(call).items():
+        limit = limits[LAYOUTS.index(layout)]
+        if work > limit:
+            problems.append(f"{call}: {work} is over {limit} on {layout}, from {source}, {cores}")
+
+if problems:
+    sys.exit("\n".join(problems))
