@@ -87,6 +87,7 @@ pub simd fn Machine.assign_interrupt(edit self, allowed: CoreSet = CoreSet.all()
     every core in 0..max_cores { not (allowed.has(core) and @online.has(core)) }
   }
 
+  // Interrupts spread over siblings, memory groups and caches too.
   claim if result is some(chosen) {
     every core in 0..max_cores {
       if allowed.has(core) and @online.has(core) {

@@ -25,6 +25,7 @@ pub inline fn Machine.remap(self, set: CoreSet, allowed: CoreSet = CoreSet.all()
 
   claim if result is some(remapped) { remapped.count() == min(wanted.count(), available.count()) }
 
+  // The replacements are those that the lost cores would choose one at a time.
   claim if result is some(remapped) {
     remapped == available.without(@left_over(wanted.without(available), available.without(set)))
   }
@@ -60,6 +61,7 @@ pub spec fn Machine.left_over(self, lost: CoreSet, spare: CoreSet) -> CoreSet {
   @left_over(lost.without(CoreSet.only(from)), spare.without(CoreSet.only(to)))
 }
 
+// The same, a run of cores at a time.
 fn Machine.spare_after_replacing(self, all_lost: CoreSet, all_spare: CoreSet) -> CoreSet {
   proved require @can_replace(all_lost, all_spare)
   claim result == @left_over(all_lost, all_spare)
