@@ -32,8 +32,6 @@ pub fn search_orders(layout: Layout) -> List<SearchOrder> {
 
   var orders = List<SearchOrder>()
   for from in 0..lane_width {
-    invariant orders.size == from and every done, order in orders { order.is_from(layout, done) }
-
     (cache, group) = (layout.cache_of(from), layout.memory_group_of(from))
     rings = [layout.siblings_of(from), cache, group, layout.cores]
     var bits: u64 = 0

@@ -152,6 +152,7 @@ fn index_by_core(sets: [CoreSet]) -> (CoreSet, Partition) fails LayoutError {
         or other < core and partition.positions[other] < partition.sets.size
     }
 
+    // Each core so far has the set that it was listed in.
     invariant every done in 0..core { is_listed_as(done, sets, partition.set_of(done)) }
 
     set = sets.first_where(set => set.has(core)) else continue
@@ -232,10 +233,6 @@ pub proof fn sharing_is_mutual(layout: Layout, a: Core, b: Core) {
   claim layout.siblings_of(a).has(b) == (layout.siblings_of(a) == layout.siblings_of(b))
   claim layout.cache_of(a).has(b) == (layout.cache_of(a) == layout.cache_of(b))
   claim layout.memory_group_of(a).has(b) == (layout.memory_group_of(a) == layout.memory_group_of(b))
-
-  unfold layout.siblings.is_mutual()
-  unfold layout.caches.is_mutual()
-  unfold layout.memory_groups.is_mutual()
 }
 
 // The nearest thing that two cores share.

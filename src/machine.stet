@@ -47,10 +47,6 @@ pub fn Machine.new(take layout: Layout) -> Machine {
   }
 
   for core, window in windows {
-    invariant if are_groups_in_reach {
-      every done in 0..core { windows[done].leaves_only_remote(layout, done) }
-    }
-
     near = layout.cache_of(core).union(layout.memory_group_of(core))
     if window.reach != near { are_groups_in_reach = false }
   }

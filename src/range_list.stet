@@ -58,7 +58,9 @@ inline fn parse_tidy(list: [u8]) -> CoreSet? {
   var set = CoreSet.empty(), at: Size = 0
   loop {
     decreases list.size - at
-    invariant at <= list.size and is_read_before(list, at, set)
+
+    // The set is what the list would mean if it stopped at the last comma.
+    invariant is_read_before(list, at, set)
 
     spec start = at
     first = try read_core(list, edit at)
@@ -85,12 +87,9 @@ inline fn parse_tidy(list: [u8]) -> CoreSet? {
 inline fn read_core(list: [u8], edit at: Size) -> Core? {
   claim if result is some(core) { old at < at <= list.size and spells(list[old at..at], core) }
 
-  spec start = at
   var number = try digit_at(list, at)
   at += 1
   for _ in 0..2 {
-    invariant start < at <= list.size and spells(list[start..at], number)
-
     number = 10 * number + (digit_at(list, at) else break)
     at += 1
   }
@@ -192,7 +191,7 @@ pub CoreSet is Shown {
 
     list.truncate(max(size - 1, 0))
     proof listing_is_ascii(self)
-    prove list == @listing() by { unfold @listing() }
+    prove list == @listing()
     list.into_text() else panic("a range list is ASCII")
   }
 }

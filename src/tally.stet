@@ -99,7 +99,6 @@ pub inline fn Tally.lowest_by_words(self, cores: u64) -> u64 {
 
   var lowest = cores
   for i in 0..4 {
-    invariant lowest & ~cores == 0 and (lowest == 0) == (cores == 0)
     invariant @are_lowest_by_words(i, lowest, cores)
 
     lowest = @lowest_in_word(i, lowest)
@@ -116,10 +115,8 @@ inline fn Tally.lowest_in_word(self, i: Int, cores: u64) -> u64 {
   var lowest = cores
   proof empty_planes_count_nothing(@planes, @depth)
   for k in reverse 0..@depth {
-    invariant lowest & ~cores == 0 and (lowest == 0) == (cores == 0)
     invariant are_lowest_in_word(@planes, k, i, lowest, cores)
 
-    proof plane_narrows_word(@planes, k, i, lowest, cores)
     lowest = prefer_bits(lowest, ~@planes[k][i])
   }
 

@@ -42,7 +42,6 @@ pub fn Window.around(layout: Layout, core: Core) -> Window {
   proof {
     fold_keeps_cores_apart(siblings, reach, window.unfold)
     fold_keeps_cores_apart(near_cache, reach, window.unfold)
-    unfold window.is_around(layout, core)
   }
 
   window

@@ -80,7 +80,7 @@ proof fn ones_follow(word: u64, first: Int) {
 
 proof fn product_is_a_shift(word: u64, bit: Int) {
   require 0 <= bit < 64
-  claim (u64(1) <<% bit) *% word == word <<% bit by { cases bit }
+  claim (u64(1) <<% bit) *% word == word <<% bit
 }
 
 proof fn product_is_a_run(first: Core, length: RunLength) {

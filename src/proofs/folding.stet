@@ -109,7 +109,6 @@ proof fn first_bit_is_first(window: Window, from: Int, near: u64) {
   core_set.lowest_bit_is_first(
     prefer_bits(prefer_bits(prefer_bits(near, window.cache), window.siblings), window.upward)
   )
-  prove every bit in 0..64 { has_bit(window.upward, bit) == (from <= bit) }
 }
 
 // A core in reach comes before every core that's out of reach, and every core with a later bit.
@@ -122,7 +121,6 @@ proof fn window_keeps_order(window: Window, layout: Layout, from: Core, a: Core,
   unfold window.is_around(layout, from)
   if window.reach.has(b) {
     unfold unfolds(window.unfold, window.reach)
-    prove window.reach.has(from)
     fold_keeps_order(window.unfold, from, a, b)
   }
 }
@@ -135,7 +133,6 @@ pub proof fn window_finds_nearest(window: Window, layout: Layout, from: Core, us
     usable.intersection(window.reach).is_empty()
   }
 
-  unfold window.is_around(layout, from)
   fold_keeps_cores_apart(usable, window.reach, window.unfold)
   spec near = fold(usable.intersection(window.reach))
   if window.nearest(usable) is some(chosen) {

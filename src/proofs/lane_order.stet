@@ -30,9 +30,8 @@ proof fn lanes_are_copies(cores: u64, bits: u64) {
       == (has_bit(cores, bit % lane_width) and has_bit(bits, bit))
   }
 
-  spec copies = cores | (cores <<% 16) | (cores <<% 32) | (cores <<% 48)
-  prove cores *% one_in_each_lane == copies
-  prove every bit in 0..64 { has_bit(copies, bit) == has_bit(cores, bit % lane_width) }
+  // No lane carries into the next.
+  prove cores *% one_in_each_lane == cores | (cores <<% 16) | (cores <<% 32) | (cores <<% 48)
 }
 
 pub proof fn order_finds_nearest(order: SearchOrder, layout: Layout, from: Core, usable: CoreSet) {

@@ -25,17 +25,10 @@ spec fn is_read_before(list: [u8], at: Int, set: CoreSet) -> Bool {
   0 < at <= list.size and list[at - 1] == ',' and is_list_of(list[..at - 1], set)
 }
 
-proof fn only_blanks_are_trimmed(bytes: [u8]) {
-  require bytes.trim().size == 0
-  claim is_blank(bytes)
-}
-
 proof fn number_is_read(digits: [u8], blank: [u8], core: Core) {
   require spells(digits, core), is_blank(blank)
   claim number_in(digits + blank) == core
   claim not (digits + blank).has(',') and not (digits + blank).has('-')
-
-  prove (digits + blank).trim() == digits
 }
 
 proof fn item_is_added(list: [u8], start: Int, set: CoreSet, first: Core, last: Core) {
@@ -44,7 +37,6 @@ proof fn item_is_added(list: [u8], start: Int, set: CoreSet, first: Core, last: 
   require low_end(list[start..]) == first, high_end(list[start..]) == last
   claim is_list_of(list, set.union(CoreSet.range(first, last)))
 
-  unfold is_list_of(list, set.union(CoreSet.range(first, last)))
   if start == 0 {
     parts_one(list, ',')
   } else {
@@ -78,24 +70,9 @@ proof fn last_range_is_read(
   require is_read_before(list, start, set)
   claim is_list_of(list, set.union(CoreSet.range(first, last)))
 
-  if dash == end {
-    number_is_read(list[start..end], list[end..], first)
-    prove list[start..] == list[start..end] + list[end..]
-  } else {
-    (low, high) = (list[start..dash], list[dash + 1..end] + list[end..])
-    number_is_read(low, [], first)
-    number_is_read(list[dash + 1..end], list[end..], last)
-    prove list[start..] == low + ['-'] + high
-    ends_are_read(low, high)
-  }
+  if dash == end { number_is_read(list[start..end], list[end..], first) }
 
   item_is_added(list, start, set, first, last)
-}
-
-proof fn ends_are_read(low: [u8], high: [u8]) {
-  require not low.has('-')
-  claim low_end(low + ['-'] + high) == number_in(low)
-  claim high_end(low + ['-'] + high) == number_in(high)
 }
 
 proof fn range_is_read(
@@ -115,16 +92,12 @@ proof fn range_is_read(
   claim if end == list.size or list[end..].trim().size == 0 { is_list_of(list, larger) }
 
   last_range_is_read(list[..end], start, dash, end, set, first, last)
-  if list[end..].trim().size == 0 {
-    only_blanks_are_trimmed(list[end..])
-    last_range_is_read(list, start, dash, end, set, first, last)
-  }
+  if list[end..].trim().size == 0 { last_range_is_read(list, start, dash, end, set, first, last) }
 }
 
 proof fn plain_parse_agrees(list: [u8], set: CoreSet) {
   require is_list_of(list, set)
   claim plain_parse(list) == set
 
-  unfold is_list_of(list, set)
   same_cores_are_equal(plain_parse(list), set)
 }

@@ -58,17 +58,6 @@ spec fn are_lowest_in_word(planes: [Plane], k: Int, i: Int, lowest: u64, cores: 
   }
 }
 
-proof fn plane_narrows_word(planes: [Plane], k: Int, i: Int, lowest: u64, cores: u64) {
-  require 0 <= k < planes.size, 0 <= i < 4, lowest & ~cores == 0
-  require are_lowest_in_word(planes, k + 1, i, lowest, cores)
-  claim are_lowest_in_word(planes, k, i, prefer_bits(lowest, ~planes[k][i]), cores)
-
-  prove every core in 0..64 {
-    count_from(planes, k, 64 * i + core)
-      == Int(has_bit(planes[k][i], core)) + 2 * count_from(planes, k + 1, 64 * i + core)
-  }
-}
-
 // How much higher b's count is than a's, in the first of these words where they differ.
 pub spec fn Tally.lead(self, words: Int, a: Int, b: Int) -> Int {
   require 0 <= a < 64, 0 <= b < 64

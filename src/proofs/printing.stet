@@ -73,9 +73,7 @@ proof fn pieces_are_ascii(set: CoreSet, end: Int) {
 proof fn listing_is_ascii(set: CoreSet) {
   claim is_utf8(set.listing())
 
-  unfold set.listing()
   pieces_are_ascii(set, max_cores)
-  utf8_ascii(set.listing())
 }
 
 // Whether rest has the set's cores from this number up, which isn't in the middle of a run.
@@ -97,7 +95,6 @@ proof fn run_is_listed(set: CoreSet, list: [u8], start: Int, first: Core, last: 
 
   no_pieces_between(set, start, first)
   if first < last { no_pieces_between(set, first + 1, last) }
-  prove set.pieces_below(last + 1) == set.pieces_below(start) + run_text(first, last) + [',']
 }
 
 proof fn listing_is_complete(set: CoreSet, list: [u8], end: Int) {
@@ -105,7 +102,6 @@ proof fn listing_is_complete(set: CoreSet, list: [u8], end: Int) {
   require every core in end..max_cores { not set.has(core) }
   claim list == set.listing()
 
-  unfold set.listing()
   no_pieces_between(set, end, max_cores)
 }
 
@@ -133,7 +129,6 @@ proof fn run_is_written(
 
   no_pieces_between(set, start, first)
   if first < last { no_pieces_between(set, first + 1, last) }
-  prove set.pieces_below(last + 1) == sent + run_text(first, last) + [',']
   if rest.is_empty() {
     listing_is_complete(set, sent + run_text(first, last), last + 1)
   }
@@ -153,8 +148,6 @@ proof fn rest_is_named(set: CoreSet, list: [u8], start: Int) {
 
   if rest.first() is some(first) {
     end = set.complement().without(below(first)).first() else max_cores
-    prove first < end and set.ends_run(end - 1)
-    prove every core in start..end { set.has(core) == (first <= core) }
     run_is_listed(set, list, start, first, end - 1)
     run_is_added(list, first, end - 1)
     rest_is_named(set, with_run(list, first, end - 1), end)

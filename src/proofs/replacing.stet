@@ -61,7 +61,6 @@ proof fn neighbors_see_alike(layout: Layout, from: Core, to: Core, other: Core, 
     or layout.are_caches_nested and layout.ring(from, to) == 4
   claim see_alike(layout, from, other, spare)
 
-  unfold see_alike(layout, from, other, spare)
   sharing_is_mutual(layout, from, other)
 }
 
@@ -106,10 +105,9 @@ proof fn next_takes_next(
   claim layout.turn(next_from, next_to) < layout.turn(next_from, rival)
 
   unfold see_alike(layout, from, next_from, spare)
-  prove not from <= rival <= next_from and not to <= from <= next_to and not from <= to <= next_from
-  prove layout.turn(from, to) <= layout.turn(from, rival)
-  prove layout.ring(next_from, rival) == layout.ring(from, rival)
-  prove layout.ring(next_from, next_to) <= layout.ring(from, to)
+
+  // The rival came after to, and no spare core is among the lost ones that have been passed since.
+  prove layout.turn(from, to) <= layout.turn(from, rival) and not from <= rival <= next_from
 }
 
 proof fn run_is_replaced(
@@ -162,5 +160,4 @@ proof fn one_is_replaced(
 
   core_set.same_cores_are_equal(lost_after, lost.without(CoreSet.only(from)))
   core_set.same_cores_are_equal(spare_after, spare.without(CoreSet.only(to)))
-  unfold machine.left_over(lost, spare)
 }
