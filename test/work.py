@@ -49,6 +49,8 @@ LIMITS = {
     # These lose one core at most, however many they keep.
     "_ = machine.remap(CoreSet.only(from), set)": REMAP,
     "_ = machine.remap(set, CoreSet.only(last / 2).complement())": REMAP,
+    # This loses a whole cache, which is replaced a word at a time.
+    "lost = machine.layout.cache_of(from); _ = machine.remap(lost, lost.complement())": REMAP,
 }
 
 
