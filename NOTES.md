@@ -10,6 +10,8 @@
   shares its execution units with the task's last core.
 - **Does "up to four words" ask for smaller sets on smaller machines?** Here every set has four
   64-bit words, so there's one type of set, and cores are numbered 0 to 255.
+- **Does "avoid looping over individual cores" cover `remap`?** Here it covers each choice of a core.
+  `remap` may make one such choice for each core that was lost, and none for those that it keeps.
 
 ## Rules that must always hold
 1. My task or interrupt is never sent to a core that's offline, or that I didn't allow.

@@ -88,36 +88,41 @@ bench/load.stet plays a busy kernel: a million wake-ups, among which interrupts 
 offline and sets are remapped and printed. That takes about 17 ms on 256 cores, and 8 ms on 16.
 
 ## What's proved
-- `nearest` and `nearest_idle` can't panic, and `remap` always ends.
-- Assigning or releasing an interrupt changes that core's count by one, and no other core's.
-  Releasing fails exactly when the core has none.
-- If `Layout.new` accepts your lists, each core has the siblings, cache and memory group that you
-  listed for it.
-- Sets that you make with `only`, `of` or `range`, add to, remove from or combine have the cores
-  that they should, and `first` finds the lowest.
+These hold of the calls that you make, for every layout and every set.
+- **Tasks.** `nearest` returns a core that's allowed and online, and no other such core is nearer.
+  `nearest_idle` does the same among the idle cores, so a task keeps its cache if any core there
+  could run it. The answer is none exactly when there's no such core. A tie goes to the task's own
+  memory group, and then to the next core up.
+- **Interrupts.** One goes to an allowed, online core that has the fewest, or to none exactly when
+  there's no such core. A tie goes to the core whose siblings have the fewest between them, then its
+  memory group, then its cache, and then to the lowest number. Assigning or releasing one changes
+  that core's count by one and no other core's, and taking cores offline or bringing them online
+  changes no count. Releasing fails exactly when the core has none.
+- **Remapping.** A remapped set has only allowed, online cores, and keeps all of those that it had.
+  It has as many cores as it had on this machine, or else every allowed, online core, and is none
+  exactly when that's no cores. Its new cores are those that the lost ones would get by taking
+  turns, lowest first, to choose the nearest spare one.
+- **Text.** `parse` accepts exactly the well-formed lists, and returns the cores that they name.
+  `"{set}"` and `write` print the same text, and it parses back to the same bits. The proof for
+  `write` is in proved.stet, for a closure that adds each character to a list.
+- **Layouts.** If `Layout.new` accepts your lists, each core has the siblings, cache and memory
+  group that you listed for it.
+- **Sets.** Those that you make with `only`, `of` or `range`, add to, remove from or combine have
+  the cores that they should. `first` finds the lowest, and `first_around` the next one round.
+- **Panics.** `nearest`, `nearest_idle`, `remap`, `release_interrupt`, `parse` and printing can't
+  panic, unless your closure does. `remap` and printing always end. `assign_interrupt` checks as it
+  runs that a count still fits in an Int, and has no other panic.
 
 The compiler also checks that choosing, remapping, parsing and `write` never allocate.
 
-Three jobs have a plain version that's proved, and a quick one that callers get. That the two agree
-is **only tested**, so these rules aren't yet proved of the calls that you make:
-- A task's core is allowed and online, and no other such core is nearer. The answer is none exactly
-  when there's no such core.
-- `parse` accepts exactly the well-formed lists, and returns the cores that they name.
-- `"{set}"` parses back to the same bits, for every set.
+## What's only tested
+- **That choosing never goes through the cores one by one.** test/work.py counts the work of each
+  call, on five layouts with sparse and dense sets, and fails if there's room in it for such a loop.
+- That each level of a regular machine stays within one interrupt of even, over a long run. The
+  proof is about where each single interrupt goes.
+- Which layouts are accepted, the one that `Layout.regular` builds, the positions in parse errors,
+  and the order in which `cores` lists a set.
+- That an optimized build gives the same answers on the busy kernel's load as it did before it was
+  tuned, which test/load.sh checks.
 
-These rules are stated as claims, which the tests check on their calls:
-- `nearest_idle`'s core is idle too, and shares the task's cache if any core that could run it does.
-- An interrupt goes to an allowed, online core that has the fewest, or to none if there's no such
-  core.
-- A remapped set has only allowed, online cores, and keeps all of those that it had. It has as many
-  cores as it had on this machine, or else every allowed, online core.
-
-These are only tested too, mostly against a plain model on generated machines: how ties are broken,
-which includes spreading interrupts over caches and memory groups; that `remap` takes the nearest
-replacements; which layouts are accepted, and the one that `Layout.regular` builds; the positions in
-parse errors; and that `write` prints the same text as `"{set}"`. test/load.sh checks that an
-optimized build gives the same answers on the busy kernel's load as it did before it was tuned. That
-choosing doesn't loop over cores is neither proved nor tested, but the benchmark would show it.
-
-Some things are checked as the code runs: that an interrupt count fits in an Int and doesn't go
-below 0, and that a printed set fits its buffer and is valid text.
+The tests also compare every kind of choice with a plain model, on generated machines.
