@@ -68,6 +68,13 @@ test "a bad list is refused, with the place of its fault" {
   expect CoreSet.parse("0-3,9-8") fails :backwards_range(4)
 }
 
+test "a fault's place is its number, and not the whitespace before it" {
+  expect CoreSet.parse("0, 256") fails :core_too_high(3)
+  expect CoreSet.parse("1 -   300") fails :core_too_high(6)
+  expect CoreSet.parse("0-3,\n  9-8") fails :backwards_range(7)
+  expect CoreSet.parse("  x") fails :not_a_number(2)
+}
+
 expect "{CoreSet.of([0, 1, 2, 3, 8, 10, 11])}" == "0-3,8,10-11"
 expect "{CoreSet.of([63, 64, 127, 129, 255])}" == "63-64,127,129,255"
 expect "{CoreSet.all()}" == "0-255" and "{CoreSet.empty()}" == ""
