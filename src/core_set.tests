@@ -75,6 +75,27 @@ test "a fault's place is its number, and not the whitespace before it" {
   expect CoreSet.parse("  x") fails :not_a_number(2)
 }
 
+fn error_in(list: Str) -> ParseError? {
+  _ = CoreSet.parse(list) catch error { return error }
+  none
+}
+
+fn whitespace(pick: u8) -> Str { ["", " ", "\t", "\r\n", "\n   "][pick % 5] }
+
+test "an error points at the fault that was planted" (items: List<(u8, Core)>, gaps: [u8; 3]) {
+  good = items.map(((gap, core)) => "{whitespace(gap)}{core}{whitespace(gap / 5)},").join("")
+  before_item = "{good}{whitespace(gaps[0])}"
+  dash = "{whitespace(gaps[1])}-{whitespace(gaps[2])}"
+  expect error_in("{before_item}90{dash}8") == :backwards_range(before_item.size)
+
+  for before in [before_item, "{before_item}17{dash}"] {
+    expect error_in("{before}256 ,1") == :core_too_high(before.size)
+    for field in ["x", "2x ", "2 3", ""] {
+      expect error_in("{before}{field},1") == :not_a_number(before.size)
+    }
+  }
+}
+
 expect "{CoreSet.of([0, 1, 2, 3, 8, 10, 11])}" == "0-3,8,10-11"
 expect "{CoreSet.of([63, 64, 127, 129, 255])}" == "63-64,127,129,255"
 expect "{CoreSet.all()}" == "0-255" and "{CoreSet.empty()}" == ""
