@@ -40,5 +40,7 @@
   have a sibling, core numbers may have gaps, and a cache may span memory groups.
 - A range list may have overlaps, any order, leading zeros, and whitespace around its numbers. A
   blank list is the empty set. An empty item, a backwards range or a core above 255 is refused.
+- A parse error gives the byte, counted from 0, where the first wrong number or range starts, after
+  any whitespace. If a number is missing, it gives the comma, dash or end that came instead.
 - A set prints in ascending order, with each run of two or more cores as a range. The empty set
   prints as nothing.

@@ -125,11 +125,19 @@ fn parse_range(item: [u8], at: Size) -> CoreSet {
   }
 
   (before, after) = item.cut('-')
-  first = parse_core(before, at)
-  last = if after is some(field) { parse_core(field, at + before.size + 1) } else { first }
-  if last < first { fail ParseError.backwards_range(at) }
+  start = at + leading_spaces(before)
+  first = parse_core(before, start)
+  last = if after is some(field) {
+    parse_core(field, at + before.size + 1 + leading_spaces(field))
+  } else {
+    first
+  }
+
+  if last < first { fail ParseError.backwards_range(start) }
   CoreSet.range(first, last)
 }
+
+fn leading_spaces(field: [u8]) -> Size { field.size - field.trim_start().size }
 
 fn parse_core(field: [u8], at: Int) -> Core {
   claim succeeds == (0 <= number_in(field) < max_cores)
