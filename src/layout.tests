@@ -22,6 +22,10 @@ test "a regular layout has from 1 to 256 cores" {
   expect Layout.regular(each(2, Int.max_value()), 1, 1, each(129, 1 << 62)) fails :too_many_cores
 }
 
+test "a regular layout with no memory groups has no cores, however large each would be" {
+  expect Layout.regular(0, 8, 32, 2) fails :no_cores
+}
+
 test "a layout can have gaps, distant siblings and cores with no sibling" {
   machine = layout("0,128 1,129", "0-1,128-129 200-203", "0-1,128-129,200-203")
   expect "{machine.cores}" == "0-1,128-129,200-203" and "{machine.siblings_of(200)}" == "200"
