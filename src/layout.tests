@@ -26,6 +26,19 @@ test "a regular layout with no memory groups has no cores, however large each wo
   expect Layout.regular(0, 8, 32, 2) fails :no_cores
 }
 
+test "a regular layout is refused for the true reason, whatever the order of its counts" {
+  counts = List.filled_by(4, _ => each(Int.min_value(), 0, 1, 16, 257, Int.max_value()))
+  [groups, caches, physical, siblings] = counts else panic("there are four")
+  total = F64(groups) * F64(caches) * F64(physical) * F64(siblings)  // An Int would overflow.
+  if counts.any(count => count < 1) {
+    expect Layout.regular(groups, caches, physical, siblings) fails :no_cores
+  } else if total > 256.0 {
+    expect Layout.regular(groups, caches, physical, siblings) fails :too_many_cores
+  } else {
+    expect F64(Layout.regular(groups, caches, physical, siblings).cores.count()) == total
+  }
+}
+
 test "a layout can have gaps, distant siblings and cores with no sibling" {
   machine = layout("0,128 1,129", "0-1,128-129 200-203", "0-1,128-129,200-203")
   expect "{machine.cores}" == "0-1,128-129,200-203" and "{machine.siblings_of(200)}" == "200"
