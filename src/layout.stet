@@ -180,6 +180,9 @@ pub fn Layout.regular(
   physical_cores_per_cache: Int,
   siblings_per_physical_core: Int,
 ) -> Layout fails LayoutError {
+  counts = [memory_groups, caches_per_group, physical_cores_per_cache, siblings_per_physical_core]
+  if counts.any(count => count < 1) { fail :no_cores }
+
   cache_size = cores_in(physical_cores_per_cache, siblings_per_physical_core)
   group_size = cores_in(caches_per_group, cache_size)
   total = cores_in(memory_groups, group_size)
@@ -193,7 +196,8 @@ pub fn Layout.regular(
 type CoreCount = Int where 1 <= it <= max_cores
 
 fn cores_in(parts: Int, cores_per_part: Int) -> CoreCount {
-  if parts < 1 or cores_per_part < 1 { fail LayoutError.no_cores }
+  require parts >= 1, cores_per_part >= 1
+
   product = parts.checked_mul(cores_per_part) else fail LayoutError.too_many_cores
   CoreCount.of(product) else fail LayoutError.too_many_cores
 }
