@@ -84,6 +84,7 @@ fn Partition.is_inside(self, other: Partition) -> Bool {
 // siblings. A cache may span memory groups, as it does on some real chips.
 pub fn Layout.new(siblings: [CoreSet], caches: [CoreSet], memory_groups: [CoreSet]) -> Layout
     fails LayoutError {
+  claim succeeds == describe_a_machine(siblings, caches, memory_groups)
   claim if succeeds {
     every core in 0..max_cores {
       result.cores.has(core) == (any set in caches { set.has(core) })
@@ -97,6 +98,9 @@ pub fn Layout.new(siblings: [CoreSet], caches: [CoreSet], memory_groups: [CoreSe
   (cached, cache_of) = index_by_core(caches)
   (grouped, memory_group_of) = index_by_core(memory_groups)
 
+  // So a sibling that's in no cache or memory group is a fault in the lists too.
+  prove every core in 0..max_cores { paired.has(core) == are_together(core, core, siblings) }
+
   cores = paired.union(cached).union(grouped)
   if cores.is_empty() { fail :no_cores }
   if cores.without(cached).first() is some(core) { fail :no_cache(core) }
@@ -105,6 +109,12 @@ pub fn Layout.new(siblings: [CoreSet], caches: [CoreSet], memory_groups: [CoreSe
   // Siblings are tried first, so one in another cache would be chosen over a core in this one.
   for core in 0..max_cores {
     shared_by_both = cache_of.set_of(core).intersection(memory_group_of.set_of(core))
+    proof {
+      found_is_together(core, siblings, siblings_of.set_of(core))
+      found_is_together(core, caches, cache_of.set_of(core))
+      found_is_together(core, memory_groups, memory_group_of.set_of(core))
+    }
+
     if not shared_by_both.has_all(siblings_of.set_of(core)) { fail :split_siblings(core) }
   }
 
@@ -117,8 +127,41 @@ pub fn Layout.new(siblings: [CoreSet], caches: [CoreSet], memory_groups: [CoreSe
   }
 }
 
+// There's a core, each is in one cache and one memory group, and siblings share both.
+spec fn describe_a_machine(siblings: [CoreSet], caches: [CoreSet], groups: [CoreSet]) -> Bool {
+  are_disjoint(siblings)
+    and are_disjoint(caches)
+    and are_disjoint(groups)
+    and (any core in 0..max_cores { is_listed(core, caches) })
+    and (every core in 0..max_cores { is_listed(core, caches) == is_listed(core, groups) })
+    and every a in 0..max_cores {
+      every b in 0..max_cores {
+        if are_together(a, b, siblings) {
+          are_together(a, b, caches) and are_together(a, b, groups)
+        }
+      }
+    }
+}
+
+spec fn is_listed(core: Core, sets: [CoreSet]) -> Bool {
+  any set in sets { set.has(core) }
+}
+
+spec fn are_together(a: Core, b: Core, sets: [CoreSet]) -> Bool {
+  any set in sets { set.has(a) and set.has(b) }
+}
+
+spec fn are_disjoint(sets: [CoreSet]) -> Bool {
+  every core in 0..max_cores {
+    every i in 0..sets.size {
+      every j in 0..sets.size { i == j or not (sets[i].has(core) and sets[j].has(core)) }
+    }
+  }
+}
+
 // Returns all the cores of the sets, and for each core number, the set that it's in.
 fn index_by_core(sets: [CoreSet]) -> (CoreSet, Partition) fails LayoutError {
+  claim succeeds == are_disjoint(sets)
   claim if succeeds {
     every core in 0..max_cores {
       result.0.has(core) == (any set in sets { set.has(core) })
@@ -170,6 +213,13 @@ spec fn is_listed_as(core: Core, sets: [CoreSet], found: CoreSet) -> Bool {
     found.has(core) and every set in sets { not set.has(core) or set == found }
   } else {
     every other in 0..max_cores { found.has(other) == (other == core) }
+  }
+}
+
+proof fn found_is_together(core: Core, sets: [CoreSet], found: CoreSet) {
+  require is_listed_as(core, sets, found)
+  claim every other in 0..max_cores {
+    are_together(core, other, sets) == (is_listed(core, sets) and found.has(other))
   }
 }
 
