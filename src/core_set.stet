@@ -159,6 +159,11 @@ pub fn CoreSet.complement(self) -> CoreSet {
 
 // The cores that are also in preferred, or the whole set if there are none.
 pub fn CoreSet.prefer(self, preferred: CoreSet) -> CoreSet {
+  spec overlaps = any core in 0..max_cores { @has(core) and preferred.has(core) }
+  claim every core in 0..max_cores {
+    result.has(core) == (@has(core) and (preferred.has(core) or not overlaps))
+  }
+
   both = @intersection(preferred)
   if both.is_empty() { self } else { both }
 }
@@ -265,12 +270,21 @@ pub inline fn run_of(first: Core, length: RunLength) -> CoreSet {
 }
 
 // For a loop over the set's cores, lowest first.
-pub fn CoreSet.cores(self) -> Cores { Cores { left: self } }
+pub fn CoreSet.cores(self) -> Cores {
+  claim result.left == self
+
+  Cores { left: self }
+}
 
 pub type Cores { left: CoreSet }
 
 pub Cores is Iterator {
   fn next(edit self) -> Core? {
+    claim result == (old @left).first()
+    claim every core in 0..max_cores {
+      @left.has(core) == ((old @left).has(core) and result != some(core))
+    }
+
     core = try @left.first()
     @left.remove(core)
     core
