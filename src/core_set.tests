@@ -122,8 +122,9 @@ test "any bytes are refused, or else give a set that prints and parses back" (by
 test "a nearly tidy list is read as the plain parser reads it" (picks: List<u8>) {
   pieces = ["0", "7", "25", "63", "064", "255", "256", "0009", "-", "-", ",", ",", ",", " ", "x"]
   list = picks.first_items(7).map(pick => pieces[pick % pieces.size]).join("")
-  set = CoreSet.parse(list) catch _ {
+  set = CoreSet.parse(list) catch error {
     expect plain_parse(list) fails _
+    _ = plain_parse(list) catch plain_error { expect error == plain_error }
     return
   }
 

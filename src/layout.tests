@@ -13,6 +13,24 @@ test "a regular layout numbers its cores in order" {
   expect [9, 8, 6, 0, 12].map(core => machine.distance(9, core)) == Distance.all
 }
 
+type Count = Int where 1 <= it <= 4
+
+test "a regular layout's sets are equal blocks of cores" (counts: (Count, Count, Count, Count)) {
+  (groups, caches, physical, siblings) = counts
+  machine = Layout.regular(groups, caches, physical, siblings)
+  expect machine.cores == block_around(0, groups * caches * physical * siblings)
+  for core in machine.cores.cores() {
+    expect machine.siblings_of(core) == block_around(core, siblings)
+    expect machine.cache_of(core) == block_around(core, physical * siblings)
+    expect machine.memory_group_of(core) == block_around(core, caches * physical * siblings)
+  }
+}
+
+fn block_around(core: Int, size: Int) -> CoreSet {
+  first = core - core % size
+  CoreSet.range(first, first + size - 1)
+}
+
 test "a regular layout has from 1 to 256 cores" {
   expect "{Layout.regular(1, 1, 1, 1).cores}" == "0"
   expect Layout.regular(each(0, -2), 1, each(1, -2), 1) fails :no_cores

@@ -61,6 +61,16 @@ test "the nearest core is the one that a plain search finds" (seed: u32) {
   }
 }
 
+test "the distance between two cores is the plain one" (seed: u32) {
+  var rng = random.new(seed)
+  (machine, model) = any_machine(edit rng)
+  for from in [rng.choice(model.online) else 0, Core(rng.below(max_cores))] {
+    for to in 0..max_cores {
+      expect machine.layout.distance(from, to).rank == model.distance(from, to)
+    }
+  }
+}
+
 test "from every core, a task goes through the others in the plain order" {
   set_time_limit(120s)
   model = match each(0..8) {
@@ -172,11 +182,14 @@ test "interrupts alternate between memory groups and caches, and use siblings la
   expect assign(edit machine, 17) == [0, 8, 4, 12, 2, 10, 6, 14, 1, 9, 5, 13, 3, 11, 7, 15, 0]
 }
 
-test "on the largest regular machine, every level stays within one interrupt of even" {
-  var machine = Machine.new(Layout.regular(4, 4, 8, 2)), counts = List.filled(max_cores, 0)
+test "on a regular machine, every level stays within one interrupt of even" {
+  (groups, caches, physical, siblings) =
+    each((4, 4, 8, 2), (3, 5, 2, 7), (2, 3, 3, 3), (5, 1, 3, 1))
+  var machine = Machine.new(Layout.regular(groups, caches, physical, siblings))
+  var counts = List.filled(groups * caches * physical * siblings, 0)
   for core in assign(edit machine, 600) {
     counts[core] += 1
-    for size in [1, 2, 16, 64] {
+    for size in [1, siblings, physical * siblings, caches * physical * siblings] {
       totals = counts.chunks(size).map(chunk => chunk.sum())
       expect totals.max() is some(most) and totals.all(total => total >= most - 1)
     }
