@@ -17,6 +17,8 @@ LAYOUTS = [
     "Layout.regular(4, 4, 8, 2)",    # Every memory group can be folded.
     "Layout.regular(2, 4, 16, 2)",   # Only the caches can.
     "Layout.regular(1, 1, 2, 128)",  # Not even the siblings can.
+    # One cache spans two memory groups.
+    "Layout.new([], [all], [low, high])",
 ]
 
 # The first and last cores, and one that a small machine doesn't have.
@@ -34,10 +36,10 @@ SETS = [
 
 # The most work that a call may do on each of the layouts. A pass of any loop counts as 8 or more,
 # and each limit leaves too little room for a loop over that machine's cores.
-SCAN = [32, 32, 32, 32, 32]
-NEAREST = [150, 150, 64, 160, 160]
-INTERRUPT = [680, 680, 1400, 1500, 1700]
-REMAP = [280, 280, 280, 400, 400]
+SCAN = [32, 32, 32, 32, 32, 32]
+NEAREST = [150, 150, 64, 160, 160, 160]
+INTERRUPT = [680, 680, 1400, 1500, 1700, 1700]
+REMAP = [280, 280, 280, 400, 400, 400]
 
 LIMITS = {
     "_ = set.first()": SCAN,
@@ -58,6 +60,7 @@ LIMITS = {
 # so that building its machine isn't counted.
 def work_by_case(call):
     line = "; ".join([
+        "(all, low, high) = (CoreSet.all(), CoreSet.range(0, 127), CoreSet.range(128, 255))",
         f"var machine = Machine.new(each({', '.join(LAYOUTS)}))",
         "last = machine.online.count() - 1",
         "_ = machine.assign_interrupt()",
