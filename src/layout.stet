@@ -189,6 +189,7 @@ fn index_by_core(sets: [CoreSet]) -> (CoreSet, Partition) fails LayoutError {
 
   var partition = Partition { sets: [], positions: [alone; max_cores] }
   for core in 0..max_cores {
+    // So no set's position is mistaken for alone.
     invariant partition.sets.size <= core
     invariant every other in 0..max_cores {
       partition.positions[other] == alone

@@ -138,6 +138,8 @@ pub proof fn window_finds_nearest(window: Window, layout: Layout, from: Core, us
   if window.nearest(usable) is some(chosen) {
     first_bit_is_first(window, place(from), near)
     prove chosen == unfolded(window.unfold, window.first_bit(near))
+
+    // Unfolding the first bit gives the usable core that was folded there.
     prove window.reach.has(chosen)
       and usable.has(chosen)
       and place(chosen) == window.first_bit(near)

@@ -38,10 +38,13 @@ proof fn item_is_added(list: [u8], start: Int, set: CoreSet, first: Core, last: 
   claim is_list_of(list, set.union(CoreSet.range(first, last)))
 
   if start == 0 {
+    // The range is the list's only item.
     parts_one(list, ',')
   } else {
     unfold is_list_of(list[..start - 1], set)
     prove list == list[..start - 1] + [','] + list[start..]
+
+    // The range is one more item of the list.
     parts_join(list[..start - 1], ',', list[start..])
   }
 }
@@ -70,6 +73,7 @@ proof fn last_range_is_read(
   require is_read_before(list, start, set)
   claim is_list_of(list, set.union(CoreSet.range(first, last)))
 
+  // Whitespace at the end doesn't change the last number.
   if dash == end { number_is_read(list[start..end], list[end..], first) }
 
   item_is_added(list, start, set, first, last)

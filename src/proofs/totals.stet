@@ -110,10 +110,6 @@ proof fn change_adds_up(
 
   claim after.add_up(layout)
 
-  prove every other in 0..max_cores {
-    after.at(:core, other) - before.at(:core, other) == if other == core { change } else { 0 }
-  }
-
   prove every level: Level {
     every other in 0..after.end() {
       after.at(level, other) == after.total(level.around(layout, other))
