@@ -12,6 +12,14 @@
   64-bit words, so there's one type of set, and cores are numbered 0 to 255.
 - **Does "avoid looping over individual cores" cover `remap`?** Here it covers each choice of a core.
   `remap` may make one such choice for each core that was lost, and none for those that it keeps.
+  Replacing 127 cores inside one cache takes about 5 µs. The alternative is to replace a cache's lost
+  cores all at once, which would change which of the equally near cores they get.
+- **Can the kernel save vector registers before every call, and give a heap to `Layout.new` and
+  `Machine.new`?** Here it has to. Fixed arrays could do without the heap, at the largest machine's
+  size. We know of no way to have the compiler leave vector registers alone.
+- **Does "spreads interrupts evenly" ask to move those already placed?** Here only new ones are
+  spread. After releases, or when a core comes back, the counts stay uneven until the kernel assigns
+  more, or releases some and assigns them again. The alternative is a call that says which to move.
 
 ## Rules that must always hold
 1. My task or interrupt is never sent to a core that's offline, or that I didn't allow.

@@ -54,17 +54,21 @@ unless you say otherwise.
   `complement`, `prefer`, `first`, `first_around`, and `cores` for a loop. Print it with `"{set}"`,
   or with `write`, which needs no heap.
 
-A Layout and a Machine keep about 30 KB between them for 256 cores, and 4 KB for 16. Up to 2 KB of
-that is in the value itself, and the rest is allocated as they're built. After that only `"{set}"`
-and error messages use the heap. The package also has 9 KB of constant tables. A Machine has no lock
-of its own, so guard it as you would your run queues. Assigning and releasing interrupts use vector
-registers, as parsing may. Check a core's number from outside with `Core.of(n)`, since one above 255
-panics.
+A Layout and a Machine keep about 30 KB between them for 256 cores, or 50 KB if each has its own
+cache and memory group, and 4 KB for cores 0 to 15. Up to 2 KB of that is in the value itself, and
+the rest is allocated as they're built. After that only `"{set}"` and error messages use the heap.
+The package also has 9 KB of constant tables. A Machine has no lock of its own, so guard it as you
+would your run queues. Check a core's number from outside with `Core.of(n)`, since one that isn't
+from 0 to 255 panics.
+
+**Any call may use vector registers,** so save a task's before you make one. Assigning and releasing
+interrupts ask for them, and the compiler also uses them unasked, as in `bring_online` and `write`.
 
 ## Speed
 `nearest` and `nearest_idle` have no loop, and are compiled into their callers.
-- On a machine of up to 16 cores, one multiplication and one bit scan make the choice.
-- On a larger one, the task's memory group is folded into one word, and the other words are only
+- If the cores are all numbered below 16, and no cache spans memory groups, one multiplication and
+  one bit scan make the choice.
+- On other machines, the task's memory group is folded into one word, and the other words are only
   scanned if it has no core to offer. That takes a group that lies in one or two aligned blocks of
   32 cores, as it does if siblings are adjacent, or 32, 64 or 128 apart. Otherwise just the cache or
   the siblings are folded, and a choice beyond them takes up to about twice as long.
@@ -105,10 +109,12 @@ These hold of the calls that you make, for every layout and every set.
 - **Text.** `parse` accepts exactly the well-formed lists, and returns the cores that they name.
   `"{set}"` and `write` print the same text, and it parses back to the same bits. The proof for
   `write` is in proved.stet, for a closure that adds each character to a list.
-- **Layouts.** If `Layout.new` accepts your lists, each core has the siblings, cache and memory
-  group that you listed for it.
+- **Layouts.** `Layout.new` accepts your lists exactly when there's a core, each is in one cache,
+  one memory group and at most one set of siblings, and siblings share their cache and memory group.
+  Each core then has the siblings, cache and memory group that you listed for it.
 - **Sets.** Those that you make with `only`, `of` or `range`, add to, remove from or combine have
   the cores that they should. `first` finds the lowest, and `first_around` the next one round.
+  Each step of `cores` gives the lowest core that it hasn't yet given.
 - **Panics.** `nearest`, `nearest_idle`, `remap`, `release_interrupt`, `parse` and printing can't
   panic, unless your closure does. `remap` and printing always end. `assign_interrupt` checks as it
   runs that a count still fits in an Int, and has no other panic.
@@ -117,11 +123,12 @@ The compiler also checks that choosing, remapping, parsing and `write` never all
 
 ## What's only tested
 - **That choosing never goes through the cores one by one.** test/work.py counts the work of each
-  call, on five layouts with sparse and dense sets, and fails if there's room in it for such a loop.
-- That each level of a regular machine stays within one interrupt of even, over a long run. The
-  proof is about where each single interrupt goes.
-- Which layouts are accepted, the one that `Layout.regular` builds, the positions in parse errors,
-  and the order in which `cores` lists a set.
+  call, on six layouts with sparse and dense sets, and fails if there's room in it for such a loop.
+  `remap` is only counted where it loses one core or one whole cache.
+- That each level of a regular machine stays within one interrupt of even, over a long run of
+  interrupts that may go anywhere and aren't released. The proof is about where each one goes.
+- The reason that's given for refusing a layout or a list, and the position in a parse error.
+- Which counts `Layout.regular` accepts, the layout that it builds, and what `distance` returns.
 - That an optimized build gives the same answers on the busy kernel's load as it did before it was
   tuned, which test/load.sh checks.
 
