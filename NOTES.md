@@ -10,10 +10,10 @@
   shares its execution units with the task's last core.
 - **Does "up to four words" ask for smaller sets on smaller machines?** Here every set has four
   64-bit words, so there's one type of set, and cores are numbered 0 to 255.
-- **Does "avoid looping over individual cores" cover `remap`?** Here it covers each choice of a core.
-  `remap` may make one such choice for each core that was lost, and none for those that it keeps.
-  Replacing 127 cores inside one cache takes about 5 µs. The alternative is to replace a cache's lost
-  cores all at once, which would change which of the equally near cores they get.
+- **Does "avoid looping over individual cores" cover `remap`?** Here it covers each choice of a
+  core. `remap` may make one such choice for each core that was lost, and none for those that it
+  keeps. Replacing 127 cores inside one cache takes about 5 µs. The alternative is to replace a
+  cache's lost cores all at once, which would change which of the equally near cores they get.
 - **Can the kernel save vector registers before every call, and give a heap to `Layout.new` and
   `Machine.new`?** Here it has to. Fixed arrays could do without the heap, at the largest machine's
   size. We know of no way to have the compiler leave vector registers alone.
@@ -44,8 +44,8 @@
   every core is equally far.
 - `remap` replaces lost cores lowest first, and drops numbers that the machine doesn't have. It
   doesn't remember the original set, so keep that if you want it back when the cores return.
-- Each core of a layout is in one cache and one memory group, and siblings share both. A core needn't
-  have a sibling, core numbers may have gaps, and a cache may span memory groups.
+- Each core of a layout is in one cache and one memory group, and siblings share both. A core
+  needn't have a sibling, core numbers may have gaps, and a cache may span memory groups.
 - A range list may have overlaps, any order, leading zeros, and whitespace around its numbers. A
   blank list is the empty set. An empty item, a backwards range or a core above 255 is refused.
 - A parse error gives the byte, counted from 0, where the first wrong number or range starts, after
