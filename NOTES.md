@@ -1,25 +1,7 @@
 # Notes
 
 ## Open questions
-- **What does it mean to remap a set?** It could mean renumbering a set by position, or replacing
-  the cores that it lost. Here each lost core is replaced by a near one, and the others stay put,
-  since that keeps tasks beside their caches.
-- **Are some memory groups farther apart than others?** The spec gives no distances, so all other
-  groups count as equally far.
-- **Is an idle sibling nearer than another idle core of the same cache?** Here it is, although it
-  shares its execution units with the task's last core.
-- **Does "up to four words" ask for smaller sets on smaller machines?** Here every set has four
-  64-bit words, so there's one type of set, and cores are numbered 0 to 255.
-- **Does "avoid looping over individual cores" cover `remap`?** Here it covers each choice of a
-  core. `remap` may make one such choice for each core that was lost, and none for those that it
-  keeps. Replacing 127 cores inside one cache takes about 5 µs. The alternative is to replace a
-  cache's lost cores all at once, which would change which of the equally near cores they get.
-- **Can the kernel save vector registers before every call, and give a heap to `Layout.new` and
-  `Machine.new`?** Here it has to. Fixed arrays could do without the heap, at the largest machine's
-  size. We know of no way to have the compiler leave vector registers alone.
-- **Does "spreads interrupts evenly" ask to move those already placed?** Here only new ones are
-  spread. After releases, or when a core comes back, the counts stay uneven until the kernel assigns
-  more, or releases some and assigns them again. The alternative is a call that says which to move.
+None.
 
 ## Rules that must always hold
 1. My task or interrupt is never sent to a core that's offline, or that I didn't allow.
@@ -29,21 +11,49 @@
 4. No core is given an interrupt while another that could take it has fewer.
 5. A remapped set keeps every core that it can, and only shrinks when there are no cores to spare.
 6. A set that I print and parse back has the same bits.
-7. Choosing a core never allocates, and never goes through the cores one by one.
+7. Choosing a core never allocates, and never goes through the cores one by one. `remap` may make
+   one choice for each core that was lost, and hotplug and balancing may go through the routes.
+8. After every call, each route is on a core that it allows and that's online, or is waiting exactly
+   because there's none. A core's count is its routes plus its unnamed interrupts.
+9. Once I've fetched every change, what I've been told is where every route is.
+10. Balancing always ends, and unless my limit stopped it, leaves no route misplaced.
+11. Once a machine is built, nothing that's done with its routes allocates.
 
 ## Other rules
+- Every set has four 64-bit words, however small the machine, so cores are numbered 0 to 255.
+- The kernel saves vector registers before every call, and has a heap while it builds a layout and a
+  machine.
+- An idle sibling is nearer than another idle core of the same cache. All other memory groups are
+  equally far.
 - Among equally near cores, a task goes to one in its own memory group if it can, and then to the
   next one above its last core, wrapping round to 0.
 - Among cores with equally few interrupts, the one whose siblings have the fewest wins, then the one
   whose memory group does, then its cache, and then the lowest number.
-- An offline core's interrupts count toward its siblings, cache and memory group until they're
-  released. Releasing one from a core that has none fails.
+- Unnamed interrupts never move. An offline core's count toward its siblings, cache and memory group
+  until they're released. Releasing one fails if the core has none, even if it has routes.
+- A machine has room for routes 0 to N-1, and for none by default. A route is placed as an interrupt
+  is assigned, and counts on its core, or nowhere while it waits.
+- A route keeps its allowed set as it was given, even with cores that the machine doesn't have. When
+  the set changes, the route stays if its core is still allowed, and is otherwise placed again.
+- Adding, changing or removing a route fails and changes nothing for a number outside the room,
+  adding a number in use, changing or removing one that isn't, or an allowed set with none of the
+  machine's cores. If both the number and the set are wrong, the failure is about the number.
+- Taking cores offline takes all their routes off, and then places those, lowest number first.
+  Bringing cores online places the waiting routes, lowest number first. No other route moves.
+- A route is misplaced if, with it taken off, an allowed, online core would be strictly quieter than
+  its own, by the four counts that assigning compares. Each call to balance starts from the lowest
+  number, places again each route that's misplaced when reached, and repeats until none is or it has
+  made as many moves as its limit. A route that moves twice counts as two moves.
+- A fetch gives the lowest-numbered route whose place isn't what the kernel was last told, by adding
+  it or by a fetch. So a route that moved and came back isn't reported, and nor is a removed one.
+- A negative room, or a negative limit on moves, is the caller's mistake and panics.
 - Every core starts online, and all of them may go offline. Bringing a core that the machine doesn't
   have online fails and changes nothing, while taking one offline does nothing.
 - A task may come from a core that's offline or that the machine doesn't have. From the latter,
   every core is equally far.
-- `remap` replaces lost cores lowest first, and drops numbers that the machine doesn't have. It
-  doesn't remember the original set, so keep that if you want it back when the cores return.
+- `remap` replaces each lost core with a near one, lowest first, and doesn't renumber the others. It
+  drops numbers that the machine doesn't have. It doesn't remember the original set, so keep that if
+  you want it back when the cores return.
 - Each core of a layout is in one cache and one memory group, and siblings share both. A core
   needn't have a sibling, core numbers may have gaps, and a cache may span memory groups.
 - A range list may have overlaps, any order, leading zeros, and whitespace around its numbers. A
