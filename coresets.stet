@@ -7,6 +7,7 @@ must only panic explicitly
 import ./src/core_set
 import ./src/layout
 import ./src/machine
+import ./src/route_table
 
 pub const max_cores = core_set.max_cores
 
@@ -22,3 +23,6 @@ pub type Distance = layout.Distance
 pub type Machine = machine.Machine
 pub type NoSuchCore = machine.NoSuchCore
 pub type NoInterrupt = machine.NoInterrupt
+
+pub type Route = route_table.Route
+pub type RouteError = machine.RouteError

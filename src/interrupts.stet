@@ -110,6 +110,7 @@ pub NoInterrupt is Shown {
   fn text(self) -> Text { "core {@core} has no interrupt to release" }
 }
 
+// This counts both its routes and its unnamed interrupts.
 pub inline fn Machine.interrupts_on(self, core: Core) -> Int {
   claim never panics
   claim result == @interrupts.at(:core, core)
@@ -119,6 +120,11 @@ pub inline fn Machine.interrupts_on(self, core: Core) -> Int {
     :separate(counts) => counts.by_core.get(core)
   }
 }
+
+// How many of the routes have this core as their place.
+pub spec fn Machine.routes_on(self, core: Core) -> Int { @routes.count_on(core) }
+
+pub spec fn Machine.unnamed_on(self, core: Core) -> Int { @interrupts_on(core) - @routes_on(core) }
 
 // How many interrupts these cores have between them.
 pub spec fn Machine.interrupts_in(self, cores: CoreSet) -> Int { @interrupts.total(cores) }
@@ -168,17 +174,17 @@ pub simd fn Machine.assign_interrupt(edit self, allowed: CoreSet = CoreSet.all()
   @interrupts.assign(@layout, allowed.intersection(@online))
 }
 
-// Takes one interrupt off a core, which may be offline. To move one, release it and assign it
-// again.
+// Takes one unnamed interrupt off a core, which may be offline. To move one, release it and assign
+// it again.
 pub simd fn Machine.release_interrupt(edit self, core: Core) fails NoInterrupt {
   claim never allocates
   claim never panics
   claim @online == old @online
-  claim fails == ((old self).interrupts_on(core) == 0)
+  claim fails == ((old self).unnamed_on(core) == 0)
   claim every other in 0..max_cores {
     @interrupts_on(other) == (old self).interrupts_on(other) - Int(succeeds and other == core)
   }
 
-  if @interrupts_on(core) == 0 { fail NoInterrupt { core } }
+  if @interrupts_on(core) == @routes.count_on(core) { fail NoInterrupt { core } }
   @interrupts.release(@layout, core)
 }

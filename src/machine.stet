@@ -1,10 +1,11 @@
 // A running machine: its layout, which of its cores are online, and the choices among those.
 
-part interrupts, remap, proofs/replacing, proofs/totals
+part interrupts, remap, routes, proofs/replacing, proofs/totals
 
 import ./core_set { Core, CoreSet, max_cores }
 import ./lanes { SearchOrder }
 import ./layout { Layout, sharing_is_mutual }
+import ./route_table { Route, RouteTable }
 import ./tally { Tally }
 import ./window { Window, window_finds_nearest }
 
@@ -14,8 +15,9 @@ pub type Machine {
   // A machine has one of these two, for each number up to its highest core.
   orders: List<SearchOrder>,
   windows: List<Window>,
-  are_groups_in_reach: Bool,  // Whether every core beyond a window is remote.
-  interrupts: InterruptCounts,
+  are_groups_in_reach: Bool,    // Whether every core beyond a window is remote.
+  interrupts: InterruptCounts,  // These count both routes and unnamed interrupts.
+  routes: RouteTable,
 }
   claim @layout.cores.has_all(@online)
   claim every method { identical(@layout, old @layout) }
@@ -34,8 +36,8 @@ pub NoSuchCore is Shown {
   fn text(self) -> Text { "the machine has no core {@core}" }
 }
 
-// Every core starts online.
-pub fn Machine.new(take layout: Layout) -> Machine {
+// Every core starts online. Routes can be numbered from 0 to route_room - 1.
+pub fn Machine.new(take layout: Layout, route_room: Size = 0) -> Machine {
   claim identical(result.layout, old layout) and result.online == result.layout.cores
   claim every core in 0..max_cores { result.interrupts_on(core) == 0 }
 
@@ -52,7 +54,8 @@ pub fn Machine.new(take layout: Layout) -> Machine {
   }
 
   interrupts = InterruptCounts.new(layout)
-  Machine { layout, online, orders, windows, are_groups_in_reach, interrupts }
+  routes = RouteTable.new(route_room)
+  Machine { layout, online, orders, windows, are_groups_in_reach, interrupts, routes }
 }
 
 // The number after the highest core.

@@ -1,0 +1,55 @@
+// A machine's routes by number. This only keeps the records, and routes.stet decides their places.
+
+import ./core_set { Core, CoreSet, max_cores }
+
+// A route that's waiting for an allowed core to come online has no place.
+pub data Route { allowed: CoreSet, place: Core? }
+
+pub type RouteTable {
+  routes: List<Route?>,
+  counts: List<Size>,  // How many routes each core has. It's empty if there's no room.
+} where counts.size == if routes.is_empty() { 0 } else { max_cores }
+  claim every core, count in @counts { count == @routes.count(route => is_on(route, core)) }
+  claim every method { @room() == (old self).room() }
+
+pub spec fn is_on(route: Route?, core: Int) -> Bool {
+  route is some(found) and found.place is some(place) and place == core
+}
+
+pub fn RouteTable.new(room: Size) -> RouteTable {
+  claim result.room() == room
+  claim every number: Int { result.get(number) is none }
+  claim every core in 0..max_cores { result.count_on(core) == 0 }
+
+  RouteTable {
+    routes: List<Route?>.filled(room, none),
+    counts: List<Size>.filled(if room == 0 { 0 } else { max_cores }, 0),
+  }
+}
+
+pub inline fn RouteTable.room(self) -> Size { @routes.size }
+
+pub inline fn RouteTable.get(self, number: Int) -> Route? { try @routes.get(number) }
+
+pub inline fn RouteTable.count_on(self, core: Core) -> Int {
+  claim result == @routes.count(route => is_on(route, core))
+
+  if @counts.is_empty() { 0 } else { @counts[core] }
+}
+
+// Adds or replaces a route, or with none, removes it.
+pub inline fn RouteTable.put(edit self, number: Int, route: Route?) {
+  proved require 0 <= number < @room()
+  claim every other: Int {
+    @get(other) == if other == number { route } else { (old self).get(other) }
+  }
+
+  claim every core in 0..max_cores {
+    @count_on(core) - (old self).count_on(core)
+      == Int(is_on(route, core)) - Int(is_on((old self).get(number), core))
+  }
+
+  if @routes[number]?.place is some(core) { @counts[core] -= 1 }
+  if route?.place is some(core) { @counts[core] += 1 }
+  @routes[number] = route
+}
