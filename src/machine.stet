@@ -69,24 +69,31 @@ fn end_of(cores: CoreSet) -> Int {
   0
 }
 
-// Their interrupts are still counted until they're released.
+// Their routes are all taken off, and then placed again, lowest number first. Their unnamed
+// interrupts are still counted until they're released.
 pub fn Machine.take_offline(edit self, cores: CoreSet) {
   claim never allocates
   claim @online == (old @online).without(cores)
-  claim every core in 0..max_cores { @interrupts_on(core) == (old self).interrupts_on(core) }
+  claim every core in 0..max_cores { @unnamed_on(core) == (old self).unnamed_on(core) }
 
   @online = @online.without(cores)
+  if @routes.is_empty() { return }
+  take_routes_off(edit @routes, edit @interrupts, @layout, cores)
+  place_waiting_routes(edit @routes, edit @interrupts, @layout, @online)
 }
 
-// If any of the cores isn't in the layout, it fails and changes nothing.
+// The waiting routes are placed, lowest number first. If any of the cores isn't in the layout, it
+// fails and changes nothing.
 pub fn Machine.bring_online(edit self, cores: CoreSet) fails NoSuchCore {
   claim never allocates
   claim succeeds == @layout.cores.has_all(cores)
   claim @online == if succeeds { (old @online).union(cores) } else { old @online }
-  claim every core in 0..max_cores { @interrupts_on(core) == (old self).interrupts_on(core) }
+  claim every core in 0..max_cores { @unnamed_on(core) == (old self).unnamed_on(core) }
 
   if cores.without(@layout.cores).first() is some(core) { fail NoSuchCore { core } }
   @online = @online.union(cores)
+  if @routes.is_empty() { return }
+  place_waiting_routes(edit @routes, edit @interrupts, @layout, @online)
 }
 
 // The allowed, online core that's nearest to from, which may itself be offline. It returns none if

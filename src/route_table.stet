@@ -8,8 +8,10 @@ pub data Route { allowed: CoreSet, place: Core? }
 pub type RouteTable {
   routes: List<Route?>,
   counts: List<Size>,  // How many routes each core has. It's empty if there's no room.
+  used: Size,
 } where counts.size == if routes.is_empty() { 0 } else { max_cores }
   claim every core, count in @counts { count == @routes.count(route => is_on(route, core)) }
+  claim @used == @routes.count(route => route is not none)
   claim every method { @room() == (old self).room() }
 
 pub spec fn is_on(route: Route?, core: Int) -> Bool {
@@ -24,12 +26,19 @@ pub fn RouteTable.new(room: Size) -> RouteTable {
   RouteTable {
     routes: List<Route?>.filled(room, none),
     counts: List<Size>.filled(if room == 0 { 0 } else { max_cores }, 0),
+    used: 0,
   }
 }
 
 pub inline fn RouteTable.room(self) -> Size { @routes.size }
 
 pub inline fn RouteTable.get(self, number: Int) -> Route? { try @routes.get(number) }
+
+pub inline fn RouteTable.is_empty(self) -> Bool {
+  claim result == every number in 0..@room() { @get(number) is none }
+
+  @used == 0
+}
 
 pub inline fn RouteTable.count_on(self, core: Core) -> Int {
   claim result == @routes.count(route => is_on(route, core))
@@ -51,5 +60,6 @@ pub inline fn RouteTable.put(edit self, number: Int, route: Route?) {
 
   if @routes[number]?.place is some(core) { @counts[core] -= 1 }
   if route?.place is some(core) { @counts[core] += 1 }
+  @used += Int(route is not none) - Int(@routes[number] is not none)
   @routes[number] = route
 }

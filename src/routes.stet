@@ -56,3 +56,35 @@ fn Machine.check_room(self, number: Int) fails RouteError {
 fn Machine.check_allowed(self, allowed: CoreSet) fails RouteError {
   if allowed.intersection(@layout.cores).is_empty() { fail :no_allowed_core }
 }
+
+// Leaves the routes of these cores waiting. This and place_waiting_routes take a machine's parts,
+// since its routes aren't as it promises until both have run.
+simd fn take_routes_off(
+  edit routes: RouteTable,
+  edit counts: InterruptCounts,
+  layout: Layout,
+  cores: CoreSet,
+) {
+  for number in 0..routes.room() {
+    route = routes.get(number) else continue
+    if route.place is some(core) and cores.has(core) {
+      counts.release(layout, core)
+      routes.put(number, Route { ..route, place: none })
+    }
+  }
+}
+
+simd fn place_waiting_routes(
+  edit routes: RouteTable,
+  edit counts: InterruptCounts,
+  layout: Layout,
+  online: CoreSet,
+) {
+  for number in 0..routes.room() {
+    route = routes.get(number) else continue
+    if route.place is none {
+      place = counts.assign(layout, route.allowed.intersection(online))
+      routes.put(number, Route { ..route, place })
+    }
+  }
+}

@@ -1,6 +1,9 @@
-import ./core_set { Core, CoreSet }
+import random
+import ./core_set { Core, CoreSet, max_cores }
 import ./layout { Layout }
 import ./machine { Machine, NoInterrupt, RouteError }
+import ./plain { Plain }
+import ./plain_routes { PlainRoute, PlainRoutes }
 import ./route_table { Route }
 
 fn set(list: Str) -> CoreSet { CoreSet.parse(list) }
@@ -15,6 +18,10 @@ fn counts(machine: Machine) -> List<Int> {
 // Adds routes 0 to count - 1, and returns their places.
 fn add_routes(edit machine: Machine, count: Int) -> List<Core?> {
   List.filled_by(count, number => machine.add_route(number))
+}
+
+fn places(machine: Machine, count: Int) -> List<Core?> {
+  List.filled_by(count, number => machine.route(number)?.place)
 }
 
 test "routes count beside unnamed interrupts, and can't be released as those are" {
@@ -75,4 +82,114 @@ test "each refusal has a message" {
     "there's no route 4",
     "the allowed set has none of the machine's cores",
   ]
+}
+
+test "routes leave cores that go offline, and stay away when those come back" {
+  var machine = four_cores()
+  expect add_routes(edit machine, 8) == [0, 1, 2, 3, 0, 1, 2, 3]
+  machine.take_offline(set("2-3"))
+  expect places(machine, 8) == [0, 1, 0, 1, 0, 1, 0, 1]
+  machine.bring_online(set("2-3"))
+  expect counts(machine) == [4, 4, 0, 0]
+}
+
+test "all the routes are taken off before any is placed" {
+  var machine = Machine.new(Layout.regular(2, 1, 2, 1), route_room: 2)
+  expect machine.add_route(0) == 0
+  expect machine.add_route(1, set("0")) == 0
+
+  // If route 1 still counted in its memory group, route 0 would go to core 2.
+  machine.take_offline(set("0"))
+  expect places(machine, 2) == [1, none]
+}
+
+test "an offline core keeps its unnamed interrupts, and loses its routes" {
+  var machine = four_cores()
+  expect machine.add_route(0) == 0
+  expect machine.assign_interrupt(set("0")) == 0
+  machine.take_offline(set("0"))
+  expect counts(machine) == [1, 1, 0, 0]
+  machine.release_interrupt(0)
+  expect counts(machine) == [0, 1, 0, 0]
+}
+
+const model_room = 12
+
+type Call = add | remove | assign | release | take_offline | bring_online
+
+// A call that's listed more often is made more often.
+const calls: List<Call> = [
+  :add,
+  :add,
+  :add,
+  :add,
+  :remove,
+  :assign,
+  :release,
+  :take_offline,
+  :bring_online,
+  :bring_online,
+]
+
+// Makes one call on both, with cores from the pool, and expects the same answer.
+fn call_both(edit machine: Machine, edit model: PlainRoutes, edit rng: random.Rng, pool: [Core]) {
+  (number, core) = (rng.below(model_room + 2) - 1, pool[rng.below(pool.size)])
+  density = 1 + rng.below(4)
+  var cores = List<Core>()
+  for member in pool {
+    if rng.below(4) < density { cores.push(member) }
+  }
+
+  match calls[rng.below(calls.size)] {
+    :add => if model.add(number, cores) {
+      expect machine.add_route(number, CoreSet.of(cores)) == model.get(number)?.place
+    } else {
+      expect machine.add_route(number, CoreSet.of(cores)) fails _
+    }
+    :remove => if model.remove(number) {
+      machine.remove_route(number)
+    } else {
+      expect machine.remove_route(number) fails _
+    }
+    :assign => expect machine.assign_interrupt(CoreSet.of(cores)) == model.assign(cores)
+    :release => if model.release(core) {
+      machine.release_interrupt(core)
+    } else {
+      expect machine.release_interrupt(core) fails _
+    }
+    :take_offline => {
+      machine.take_offline(CoreSet.of(cores))
+      model.take_offline(cores)
+    }
+    :bring_online => if model.bring_online(cores) {
+      machine.bring_online(CoreSet.of(cores))
+    } else {
+      expect machine.bring_online(CoreSet.of(cores)) fails _
+    }
+  }
+}
+
+test "routes go where a plain model sends them, whatever calls are made" (seed: u32) {
+  var rng = random.new(seed)
+  plain = Plain.generate(edit rng)
+  var machine = Machine.new(plain.layout(), route_room: model_room)
+  var model = PlainRoutes { machine: plain, routes: List<PlainRoute?>.filled(model_room, none) }
+
+  // A few cores, so that routes compete for them, and one that the machine may not have.
+  var pool: List<Core> = [rng.below(max_cores)]
+  reach = min([8, max_cores][rng.below(2)], plain.online.size)
+  for _ in 0..2 + rng.below(10) { pool.push_unique(plain.online[rng.below(reach)]) }
+
+  for _ in 0..100 {
+    call_both(edit machine, edit model, edit rng, pool)
+    for number in 0..model_room {
+      expect machine.route(number) == model.get(number)
+        .map(route => Route { allowed: CoreSet.of(route.allowed), place: route.place })
+    }
+
+    assigned = model.assigned()
+    for core in pool {
+      expect machine.interrupts_on(core) == assigned.count(on => on == core)
+    }
+  }
 }

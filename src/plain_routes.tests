@@ -1,0 +1,76 @@
+// A plain model of routes, written from their rules. It keeps no counts, and works each one out.
+
+import ./core_set { Core }
+import ./plain { Plain }
+
+pub data PlainRoute { allowed: List<Core>, place: Core? }
+
+pub data PlainRoutes { machine: Plain, routes: List<PlainRoute?>, unnamed: List<Core> = [] }
+
+// The core of every interrupt, named or not.
+pub fn PlainRoutes.assigned(self) -> List<Core> {
+  @unnamed + @routes.filter_map(route => route?.place)
+}
+
+pub fn PlainRoutes.assign(edit self, allowed: [Core]) -> Core? {
+  core = try @machine.quietest(@assigned(), allowed)
+  @unnamed.push(core)
+  core
+}
+
+// This and the other calls that return a Bool return false if they're refused.
+pub fn PlainRoutes.release(edit self, core: Core) -> Bool {
+  _ = @unnamed.remove(@unnamed.find(core) else return false)
+  true
+}
+
+pub fn PlainRoutes.get(self, number: Int) -> PlainRoute? { try @routes.get(number) }
+
+fn PlainRoutes.has_any(self, cores: [Core]) -> Bool {
+  cores.any(core => @machine.places[core] is not none)
+}
+
+fn PlainRoutes.take_off(edit self, number: Int) {
+  if edit @routes[number] is some(route) { route.place = none }
+}
+
+fn PlainRoutes.place(edit self, number: Int) {
+  assigned = @assigned()
+  if edit @routes[number] is some(route) {
+    route.place = @machine.quietest(assigned, route.allowed)
+  }
+}
+
+pub fn PlainRoutes.add(edit self, number: Int, allowed: [Core]) -> Bool {
+  if not (0 <= number < @routes.size) or @get(number) is not none { return false }
+  if not @has_any(allowed) { return false }
+  @routes[number] = PlainRoute { allowed, place: none }
+  @place(number)
+  true
+}
+
+pub fn PlainRoutes.remove(edit self, number: Int) -> Bool {
+  if @get(number) is none { return false }
+  @routes[number] = none
+  true
+}
+
+fn PlainRoutes.numbers_where(self, is_wanted: fn(PlainRoute) -> Bool) -> List<Int> {
+  List
+    .filled_by(@routes.size, number => number)
+    .filter(number => @get(number) is some(route) and is_wanted(route))
+}
+
+pub fn PlainRoutes.take_offline(edit self, cores: [Core]) {
+  @machine.online.retain(core => not cores.has(core))
+  lost = @numbers_where(route => route.place is some(core) and cores.has(core))
+  for number in lost { @take_off(number) }
+  for number in lost { @place(number) }
+}
+
+pub fn PlainRoutes.bring_online(edit self, cores: [Core]) -> Bool {
+  if cores.any(core => @machine.places[core] is none) { return false }
+  for core in cores { @machine.online.push_unique(core) }
+  for number in @numbers_where(route => route.place is none) { @place(number) }
+  true
+}
