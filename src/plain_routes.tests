@@ -49,6 +49,16 @@ pub fn PlainRoutes.add(edit self, number: Int, allowed: [Core]) -> Bool {
   true
 }
 
+pub fn PlainRoutes.change(edit self, number: Int, allowed: [Core]) -> Bool {
+  route = @get(number) else return false
+  if not @has_any(allowed) { return false }
+  @routes[number] = PlainRoute { ..route, allowed }
+  if route.place is some(core) and allowed.has(core) { return true }
+  @take_off(number)
+  @place(number)
+  true
+}
+
 pub fn PlainRoutes.remove(edit self, number: Int) -> Bool {
   if @get(number) is none { return false }
   @routes[number] = none

@@ -36,6 +36,25 @@ pub fn Machine.add_route(edit self, number: Int, allowed: CoreSet = CoreSet.all(
   place
 }
 
+// The route stays if its core is still allowed, and is otherwise taken off and placed again.
+pub fn Machine.change_route(edit self, number: Int, allowed: CoreSet) fails RouteError {
+  claim never allocates
+
+  var place = @existing_route(number).place
+  @check_allowed(allowed)
+
+  if place is some(core) and not allowed.has(core) {
+    @interrupts.release(@layout, core)
+    place = none
+  }
+
+  if place is none {
+    place = @interrupts.assign(@layout, allowed.intersection(@online))
+  }
+
+  @routes.put(number, Route { allowed, place })
+}
+
 pub fn Machine.remove_route(edit self, number: Int) fails RouteError {
   claim never allocates
 

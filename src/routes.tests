@@ -56,6 +56,9 @@ test "a call that's refused says why, and changes nothing" {
   expect machine.add_route(3, set("")) fails :in_use(3)
   expect machine.add_route(4, set("")) fails :no_allowed_core
   expect machine.add_route(4, set("9")) fails :no_allowed_core
+  expect machine.change_route(3, set("9")) fails :no_allowed_core
+  expect machine.change_route(4, set("9")) fails :no_such_route(4)
+  expect machine.change_route(16, set("0")) fails :outside_room(16)
   expect machine.remove_route(4) fails :no_such_route(4)
   expect machine.remove_route(16) fails :outside_room(16)
 
@@ -113,23 +116,34 @@ test "an offline core keeps its unnamed interrupts, and loses its routes" {
   expect counts(machine) == [0, 1, 0, 0]
 }
 
+test "a route whose set changes stays if it can, and waits if it has to" {
+  var machine = four_cores()
+  expect machine.add_route(0, set("2")) == 2
+  machine.change_route(0, set("0-3"))
+  expect machine.route(0) == Route { allowed: set("0-3"), place: 2 }
+
+  machine.take_offline(set("3"))
+  machine.change_route(0, set("3"))
+  expect machine.route(0) == Route { allowed: set("3"), place: none }
+  expect counts(machine) == [0, 0, 0, 0]
+
+  machine.change_route(0, set("1,3"))
+  expect machine.route(0) == Route { allowed: set("1,3"), place: 1 }
+  expect counts(machine) == [0, 1, 0, 0]
+}
+
 const model_room = 12
 
-type Call = add | remove | assign | release | take_offline | bring_online
-
-// A call that's listed more often is made more often.
-const calls: List<Call> = [
-  :add,
-  :add,
-  :add,
-  :add,
-  :remove,
-  :assign,
-  :release,
-  :take_offline,
-  :bring_online,
-  :bring_online,
-]
+// A call's weight is how often it's made.
+table Call     | weight: Int {
+  add          | 4
+  change       | 2
+  remove       | 1
+  assign       | 1
+  release      | 1
+  take_offline | 1
+  bring_online | 2
+}
 
 // Makes one call on both, with cores from the pool, and expects the same answer.
 fn call_both(edit machine: Machine, edit model: PlainRoutes, edit rng: random.Rng, pool: [Core]) {
@@ -140,11 +154,17 @@ fn call_both(edit machine: Machine, edit model: PlainRoutes, edit rng: random.Rn
     if rng.below(4) < density { cores.push(member) }
   }
 
+  calls = Call.all.flat_map(call => List.filled(call.weight, call))
   match calls[rng.below(calls.size)] {
     :add => if model.add(number, cores) {
       expect machine.add_route(number, CoreSet.of(cores)) == model.get(number)?.place
     } else {
       expect machine.add_route(number, CoreSet.of(cores)) fails _
+    }
+    :change => if model.change(number, cores) {
+      machine.change_route(number, CoreSet.of(cores))
+    } else {
+      expect machine.change_route(number, CoreSet.of(cores)) fails _
     }
     :remove => if model.remove(number) {
       machine.remove_route(number)
