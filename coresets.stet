@@ -25,4 +25,5 @@ pub type NoSuchCore = machine.NoSuchCore
 pub type NoInterrupt = machine.NoInterrupt
 
 pub type Route = route_table.Route
+pub type RouteChange = route_table.RouteChange
 pub type RouteError = machine.RouteError

@@ -5,7 +5,7 @@ part interrupts, remap, routes, proofs/replacing, proofs/totals
 import ./core_set { Core, CoreSet, max_cores }
 import ./lanes { SearchOrder }
 import ./layout { Layout, sharing_is_mutual }
-import ./route_table { Route, RouteTable }
+import ./route_table { Route, RouteChange, RouteTable }
 import ./tally { Tally }
 import ./window { Window, window_finds_nearest }
 

@@ -3,7 +3,7 @@
 import ./core_set { Core }
 import ./plain { Plain }
 
-pub data PlainRoute { allowed: List<Core>, place: Core? }
+pub data PlainRoute { allowed: List<Core>, place: Core?, told: Core? }
 
 pub data PlainRoutes { machine: Plain, routes: List<PlainRoute?>, unnamed: List<Core> = [] }
 
@@ -41,11 +41,16 @@ fn PlainRoutes.place(edit self, number: Int) {
   }
 }
 
+fn PlainRoutes.tell(edit self, number: Int) {
+  if edit @routes[number] is some(route) { route.told = route.place }
+}
+
 pub fn PlainRoutes.add(edit self, number: Int, allowed: [Core]) -> Bool {
   if not (0 <= number < @routes.size) or @get(number) is not none { return false }
   if not @has_any(allowed) { return false }
-  @routes[number] = PlainRoute { allowed, place: none }
+  @routes[number] = PlainRoute { allowed, place: none, told: none }
   @place(number)
+  @tell(number)
   true
 }
 
@@ -83,4 +88,12 @@ pub fn PlainRoutes.bring_online(edit self, cores: [Core]) -> Bool {
   for core in cores { @machine.online.push_unique(core) }
   for number in @numbers_where(route => route.place is none) { @place(number) }
   true
+}
+
+// The route's number, the place that was told, and its place now.
+pub fn PlainRoutes.fetch(edit self) -> (Int, Core?, Core?)? {
+  number = try @numbers_where(route => route.place != route.told).first()
+  route = try @get(number)
+  @tell(number)
+  (number, route.told, route.place)
 }

@@ -5,11 +5,26 @@ import ./core_set { Core, CoreSet, max_cores }
 // A route that's waiting for an allowed core to come online has no place.
 pub data Route { allowed: CoreSet, place: Core? }
 
+// The place that the caller was last told of a route, and the different one that it has now.
+pub data RouteChange { number: Int, told: Core?, place: Core? }
+
 pub type RouteTable {
   routes: List<Route?>,
+  told: List<Core?>,   // For each route, the place that the caller was last told.
   counts: List<Size>,  // How many routes each core has. It's empty if there's no room.
   used: Size,
-} where counts.size == if routes.is_empty() { 0 } else { max_cores }
+  // Every change that hasn't been fetched is between these numbers. So a fetch starts where the one
+  // before it stopped, and fetching them all goes through the routes only once.
+  changes_start: Size,
+  changes_end: Size,
+}
+  where counts.size == if routes.is_empty() { 0 } else { max_cores },
+    told.size == routes.size and changes_end <= routes.size
+  claim every number, route in @routes {
+    if route is some(found) and found.place != @told[number] {
+      @changes_start <= number < @changes_end
+    }
+  }
   claim every core, count in @counts { count == @routes.count(route => is_on(route, core)) }
   claim @used == @routes.count(route => route is not none)
   claim every method { @room() == (old self).room() }
@@ -25,8 +40,11 @@ pub fn RouteTable.new(room: Size) -> RouteTable {
 
   RouteTable {
     routes: List<Route?>.filled(room, none),
+    told: List<Core?>.filled(room, none),
     counts: List<Size>.filled(if room == 0 { 0 } else { max_cores }, 0),
     used: 0,
+    changes_start: room,
+    changes_end: 0,
   }
 }
 
@@ -62,4 +80,27 @@ pub inline fn RouteTable.put(edit self, number: Int, route: Route?) {
   if route?.place is some(core) { @counts[core] += 1 }
   @used += Int(route is not none) - Int(@routes[number] is not none)
   @routes[number] = route
+  (@changes_start, @changes_end) = (min(@changes_start, number), max(@changes_end, number + 1))
+}
+
+// Records that the caller has been told this route's place.
+pub fn RouteTable.mark_told(edit self, number: Int) {
+  proved require 0 <= number < @room()
+
+  @told[number] = @get(number)?.place
+}
+
+pub fn RouteTable.fetch_change(edit self) -> RouteChange? {
+  for number in @changes_start..@changes_end {
+    route = @get(number) else continue
+    told = @told[number]
+    if route.place != told {
+      @mark_told(number)
+      @changes_start = number + 1
+      return RouteChange { number, told, place: route.place }
+    }
+  }
+
+  (@changes_start, @changes_end) = (@room(), 0)
+  none
 }

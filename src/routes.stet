@@ -33,6 +33,7 @@ pub fn Machine.add_route(edit self, number: Int, allowed: CoreSet = CoreSet.all(
 
   place = @assign_interrupt(allowed)
   @routes.put(number, Route { allowed, place })
+  @routes.mark_told(number)
   place
 }
 
@@ -61,6 +62,14 @@ pub fn Machine.remove_route(edit self, number: Int) fails RouteError {
   route = @existing_route(number)
   if route.place is some(core) { @interrupts.release(@layout, core) }
   @routes.put(number, none)
+}
+
+// The lowest-numbered route whose place isn't the one that add_route or this call last gave for it.
+// It returns none if there's no such route.
+pub fn Machine.fetch_route_change(edit self) -> RouteChange? {
+  claim never allocates
+
+  @routes.fetch_change()
 }
 
 fn Machine.existing_route(self, number: Int) -> Route fails RouteError {

@@ -24,6 +24,18 @@ fn places(machine: Machine, count: Int) -> List<Core?> {
   List.filled_by(count, number => machine.route(number)?.place)
 }
 
+const waiting: Core? = none
+
+fn fetch(edit machine: Machine) -> (Int, Core?, Core?)? {
+  machine.fetch_route_change().map(change => (change.number, change.told, change.place))
+}
+
+fn fetch_all(edit machine: Machine) -> List<(Int, Core?, Core?)> {
+  var changes = List<(Int, Core?, Core?)>()
+  while fetch(edit machine) is some(change) { changes.push(change) }
+  changes
+}
+
 test "routes count beside unnamed interrupts, and can't be released as those are" {
   var machine = four_cores()
   expect machine.assign_interrupt(set("0")) == 0
@@ -63,6 +75,7 @@ test "a call that's refused says why, and changes nothing" {
   expect machine.remove_route(16) fails :outside_room(16)
 
   expect counts(machine) == [1, 0, 0, 0]
+  expect fetch(edit machine) is none
   expect machine.route(3) == Route { allowed: CoreSet.all(), place: 0 }
   for number in [Int.min_value(), -1, 4, 16, Int.max_value()] {
     expect machine.route(number) is none
@@ -75,6 +88,7 @@ test "a call that's refused says why, and changes nothing" {
 test "a machine has no room for routes unless it's given some" {
   var machine = Machine.new(Layout.regular(1, 1, 4, 1))
   expect machine.add_route(0) fails :outside_room(0)
+  expect fetch(edit machine) is none
 }
 
 test "each refusal has a message" {
@@ -90,9 +104,14 @@ test "each refusal has a message" {
 test "routes leave cores that go offline, and stay away when those come back" {
   var machine = four_cores()
   expect add_routes(edit machine, 8) == [0, 1, 2, 3, 0, 1, 2, 3]
+  expect fetch(edit machine) is none
   machine.take_offline(set("2-3"))
   expect places(machine, 8) == [0, 1, 0, 1, 0, 1, 0, 1]
+  expect fetch_all(edit machine) == [(2, 2, 0), (3, 3, 1), (6, 2, 0), (7, 3, 1)]
+  expect counts(machine) == [4, 4, 0, 0]
+
   machine.bring_online(set("2-3"))
+  expect fetch(edit machine) is none
   expect counts(machine) == [4, 4, 0, 0]
 }
 
@@ -132,6 +151,46 @@ test "a route whose set changes stays if it can, and waits if it has to" {
   expect counts(machine) == [0, 1, 0, 0]
 }
 
+test "routes wait for an allowed core, and one that has come back isn't reported" {
+  var machine = four_cores()
+  expect machine.add_route(5, set("2-3")) == 2
+  machine.take_offline(set("2-3"))
+  expect fetch_all(edit machine) == [(5, 2, waiting)]
+  expect counts(machine) == [0, 0, 0, 0]
+
+  expect machine.add_route(1, set("2-3")) == waiting
+  machine.bring_online(set("3"))
+  expect fetch_all(edit machine) == [(1, waiting, 3), (5, waiting, 3)]
+
+  machine.take_offline(set("3"))
+  machine.bring_online(set("3"))
+  expect fetch(edit machine) is none
+}
+
+test "several moves are reported as one, and a removed route's not at all" {
+  var machine = four_cores()
+  expect add_routes(edit machine, 2) == [0, 1]
+  machine.change_route(0, set("0-1"))
+  expect fetch(edit machine) is none
+
+  machine.change_route(0, set("1-2"))
+  expect machine.route(0)?.place == 2
+  machine.change_route(0, set("3"))
+  machine.change_route(1, set("2"))
+  machine.remove_route(1)
+  expect fetch_all(edit machine) == [(0, 0, 3)]
+  expect counts(machine) == [0, 0, 0, 1]
+}
+
+test "a route that moves between fetches is reported before the higher ones" {
+  var machine = four_cores()
+  _ = add_routes(edit machine, 8)
+  machine.take_offline(set("3"))
+  expect fetch(edit machine) == (3, 3, 0)
+  machine.change_route(1, set("2"))
+  expect fetch_all(edit machine) == [(1, 1, 2), (7, 3, 1)]
+}
+
 const model_room = 12
 
 // A call's weight is how often it's made.
@@ -143,6 +202,7 @@ table Call     | weight: Int {
   release      | 1
   take_offline | 1
   bring_online | 2
+  fetch        | 3
 }
 
 // Makes one call on both, with cores from the pool, and expects the same answer.
@@ -171,6 +231,7 @@ fn call_both(edit machine: Machine, edit model: PlainRoutes, edit rng: random.Rn
     } else {
       expect machine.remove_route(number) fails _
     }
+    :fetch => expect fetch(edit machine) == model.fetch()
     :assign => expect machine.assign_interrupt(CoreSet.of(cores)) == model.assign(cores)
     :release => if model.release(core) {
       machine.release_interrupt(core)
@@ -212,4 +273,7 @@ test "routes go where a plain model sends them, whatever calls are made" (seed: 
       expect machine.interrupts_on(core) == assigned.count(on => on == core)
     }
   }
+
+  for change in fetch_all(edit machine) { expect model.fetch() == change }
+  expect model.fetch() is none
 }
