@@ -27,3 +27,4 @@ pub type NoInterrupt = machine.NoInterrupt
 pub type Route = route_table.Route
 pub type RouteChange = route_table.RouteChange
 pub type RouteError = machine.RouteError
+pub type MoveLimit = machine.MoveLimit

@@ -40,12 +40,18 @@ inline fn stacked_counts(layout: Layout, core: Core) -> CoreSet {
   }
 }
 
-// Counts one more on the quietest of the usable cores, and returns it.
-inline fn InterruptCounts.assign(edit self, layout: Layout, usable: CoreSet) -> Core? {
+// Counts one more on the quietest of the usable cores, and returns it. If several are equally
+// quiet, those of on_a_tie come first, and then the lowest number.
+inline fn InterruptCounts.assign(
+  edit self,
+  layout: Layout,
+  usable: CoreSet,
+  on_a_tie: CoreSet = CoreSet.empty(),
+) -> Core? {
   proved require @add_up(layout), layout.cores.has_all(usable)
   claim @add_up(layout)
   claim if result is some(chosen) {
-    (old self).is_quietest(usable, chosen)
+    (old self).is_quietest(usable, on_a_tie, chosen)
   } else {
     usable.is_empty()
   }
@@ -58,9 +64,10 @@ inline fn InterruptCounts.assign(edit self, layout: Layout, usable: CoreSet) -> 
   match edit self {
     :stacked(tally) => {
       if usable.word0 == 0 { return none }
-      chosen = tally.lowest_by_words(usable.word0).trailing_zeros()
-      proof core_set.lowest_bit_is_first(tally.lowest_by_words(usable.word0))
-      prove before.is_quietest(usable, chosen)
+      quietest = core_set.prefer_bits(tally.lowest_by_words(usable.word0), on_a_tie.word0)
+      chosen = quietest.trailing_zeros()
+      proof core_set.lowest_bit_is_first(quietest)
+      prove before.is_quietest(usable, on_a_tie, chosen)
       tally.increment(stacked_counts(layout, chosen))
       proof change_adds_up(before, :stacked(tally), layout, chosen, 1)
       chosen
@@ -69,8 +76,8 @@ inline fn InterruptCounts.assign(edit self, layout: Layout, usable: CoreSet) -> 
       var quietest = counts.by_core.lowest(usable)
       quietest = counts.by_siblings.lowest(quietest)
       quietest = counts.by_memory_group.lowest(quietest)
-      chosen = try counts.by_cache.lowest(quietest).first()
-      prove before.is_quietest(usable, chosen)
+      chosen = try counts.by_cache.lowest(quietest).prefer(on_a_tie).first()
+      prove before.is_quietest(usable, on_a_tie, chosen)
 
       counts.by_core.increment(CoreSet.only(chosen))
       counts.by_siblings.increment(layout.siblings_of(chosen))

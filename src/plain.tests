@@ -122,14 +122,16 @@ pub fn Plain.remap(self, cores: [Core], allowed: [Core]) -> List<Core> {
 
 // The core for one more interrupt, given the core of each interrupt so far.
 pub fn Plain.quietest(self, assigned: [Core], allowed: [Core]) -> Core? {
-  @usable(allowed).min_by(core => {
-    place = @places[core]
-    (
-      assigned.count(other => other == core),
-      assigned.count(other => @places[other] == place),
-      assigned.count(other => @places[other]?.memory_group == place?.memory_group),
-      assigned.count(other => @places[other]?.cache == place?.cache),
-      core,
-    )
-  })
+  @usable(allowed).min_by(core => (@load(assigned, core), core))
+}
+
+// The interrupts of a core, its siblings, its memory group and its cache.
+pub fn Plain.load(self, assigned: [Core], core: Core) -> (Int, Int, Int, Int) {
+  place = @places[core]
+  (
+    assigned.count(other => other == core),
+    assigned.count(other => @places[other] == place),
+    assigned.count(other => @places[other]?.memory_group == place?.memory_group),
+    assigned.count(other => @places[other]?.cache == place?.cache),
+  )
 }

@@ -97,3 +97,26 @@ pub fn PlainRoutes.fetch(edit self) -> (Int, Core?, Core?)? {
   @tell(number)
   (number, route.told, route.place)
 }
+
+fn PlainRoutes.is_misplaced(self, route: PlainRoute) -> Bool {
+  own = route.place else return false
+  var others = @assigned()
+  _ = others.remove(others.find(own) else panic("a placed route is among the interrupts"))
+  own_load = @machine.load(others, own)
+  @machine.usable(route.allowed).any(core => @machine.load(others, core) < own_load)
+}
+
+pub fn PlainRoutes.balance(edit self, limit: Int?) -> Int {
+  var moves = 0
+  while limit != moves and not @numbers_where(route => @is_misplaced(route)).is_empty() {
+    for number in 0..@routes.size {
+      if limit != moves and @get(number) is some(route) and @is_misplaced(route) {
+        @take_off(number)
+        @place(number)
+        moves += 1
+      }
+    }
+  }
+
+  moves
+}

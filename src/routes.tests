@@ -88,6 +88,7 @@ test "a call that's refused says why, and changes nothing" {
 test "a machine has no room for routes unless it's given some" {
   var machine = Machine.new(Layout.regular(1, 1, 4, 1))
   expect machine.add_route(0) fails :outside_room(0)
+  expect machine.balance_routes() == 0
   expect fetch(edit machine) is none
 }
 
@@ -191,18 +192,91 @@ test "a route that moves between fetches is reported before the higher ones" {
   expect fetch_all(edit machine) == [(1, 1, 2), (7, 3, 1)]
 }
 
+test "balancing evens out the routes, and stops at its limit" {
+  var machine = four_cores()
+  _ = add_routes(edit machine, 8)
+  machine.take_offline(set("2-3"))
+  _ = fetch_all(edit machine)
+  machine.bring_online(set("2-3"))
+
+  expect machine.balance_routes(limit: 0) == 0
+  expect fetch(edit machine) is none
+  expect machine.balance_routes(limit: 1) == 1
+  expect fetch_all(edit machine) == [(0, 0, 2)]
+  expect machine.balance_routes() == 3
+  expect fetch_all(edit machine) == [(1, 1, 3), (2, 0, 2), (3, 1, 3)]
+  expect counts(machine) == [2, 2, 2, 2]
+  expect machine.balance_routes() == 0
+}
+
+test "balancing spreads routes over memory groups and caches" {
+  var machine = Machine.new(Layout.regular(2, 2, 2, 2), route_room: 16)
+  machine.take_offline(set("8-15"))
+  expect add_routes(edit machine, 4) == [0, 4, 2, 6]
+  machine.bring_online(set("8-15"))
+  expect machine.balance_routes() == 2
+  expect fetch_all(edit machine) == [(0, 0, 8), (1, 4, 12)]
+}
+
+test "a route isn't moved just for a lower core number" {
+  var machine = Machine.new(Layout.regular(1, 1, each(4, 256), 1), route_room: 1)
+  expect machine.add_route(0, set("3")) == 3
+  machine.change_route(0, CoreSet.all())
+  expect machine.balance_routes() == 0
+}
+
+// Routes 0 and 1 are on core 0, and route 2 is on core 1. They may go to cores 0-1, 0 and 1-2.
+fn crowded_first_core() -> Machine {
+  var machine = four_cores()
+  for number, core in ["0", "0", "1"] { _ = machine.add_route(number, set(core)) }
+  machine.change_route(0, set("0-1"))
+  machine.change_route(2, set("1-2"))
+  machine
+}
+
+test "balancing doesn't try a chain of moves" {
+  var machine = crowded_first_core()
+  expect machine.balance_routes() == 0
+  expect counts(machine) == [2, 1, 0, 0]
+}
+
+test "balancing goes round again, since a move can leave a lower route misplaced" {
+  var machine = crowded_first_core()
+  expect machine.assign_interrupt(set("0")) == 0
+  expect machine.assign_interrupt(set("1")) == 1
+  expect machine.balance_routes() == 2
+  expect fetch_all(edit machine) == [(0, 0, 1), (2, 1, 2)]
+}
+
+test "1,024 routes on 256 cores are even again after a memory group has been away" {
+  var machine = Machine.new(Layout.regular(4, 4, 8, 2), route_room: 1024)
+  _ = add_routes(edit machine, 1024)
+  expect counts(machine).all(count => count == 4)
+
+  machine.take_offline(set("0-63"))
+  expect fetch_all(edit machine).size == 256
+  expect counts(machine)[..64].all(count => count == 0)
+  expect counts(machine)[64..].all(count => count == 5 or count == 6)
+
+  machine.bring_online(set("0-63"))
+  _ = machine.balance_routes()
+  expect counts(machine).all(count => count == 4)
+}
+
 const model_room = 12
 
 // A call's weight is how often it's made.
-table Call     | weight: Int {
-  add          | 4
-  change       | 2
-  remove       | 1
-  assign       | 1
-  release      | 1
-  take_offline | 1
-  bring_online | 2
-  fetch        | 3
+table Call         | weight: Int {
+  add              | 4
+  change           | 2
+  remove           | 1
+  assign           | 1
+  release          | 1
+  take_offline     | 1
+  bring_online     | 2
+  fetch            | 3
+  balance          | 1
+  balance_a_little | 1
 }
 
 // Makes one call on both, with cores from the pool, and expects the same answer.
@@ -232,6 +306,11 @@ fn call_both(edit machine: Machine, edit model: PlainRoutes, edit rng: random.Rn
       expect machine.remove_route(number) fails _
     }
     :fetch => expect fetch(edit machine) == model.fetch()
+    :balance => expect machine.balance_routes() == model.balance(none)
+    :balance_a_little => {
+      limit = rng.below(3)
+      expect machine.balance_routes(limit) == model.balance(limit)
+    }
     :assign => expect machine.assign_interrupt(CoreSet.of(cores)) == model.assign(cores)
     :release => if model.release(core) {
       machine.release_interrupt(core)
