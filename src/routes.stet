@@ -87,7 +87,7 @@ fn Machine.check_allowed(self, allowed: CoreSet) fails RouteError {
 
 // Leaves the routes of these cores waiting. This and place_waiting_routes take a machine's parts,
 // since its routes aren't as it promises until both have run.
-simd fn take_routes_off(
+fn take_routes_off(
   edit routes: RouteTable,
   edit counts: InterruptCounts,
   layout: Layout,
@@ -102,7 +102,7 @@ simd fn take_routes_off(
   }
 }
 
-simd fn place_waiting_routes(
+fn place_waiting_routes(
   edit routes: RouteTable,
   edit counts: InterruptCounts,
   layout: Layout,
