@@ -154,6 +154,7 @@ pub simd fn Machine.assign_interrupt(edit self, allowed: CoreSet = CoreSet.all()
   claim never allocates
   claim never panics except [Tally.increment]  // That's only if a count outgrows an Int.
   claim @online == old @online
+  claim identical(@routes, old @routes)
   claim if result is some(chosen) {
     allowed.has(chosen) and @online.has(chosen) and every core in 0..max_cores {
       if allowed.has(core) and @online.has(core) {
@@ -187,6 +188,7 @@ pub simd fn Machine.release_interrupt(edit self, core: Core) fails NoInterrupt {
   claim never allocates
   claim never panics
   claim @online == old @online
+  claim identical(@routes, old @routes)
   claim fails == ((old self).unnamed_on(core) == 0)
   claim every other in 0..max_cores {
     @interrupts_on(other) == (old self).interrupts_on(other) - Int(succeeds and other == core)

@@ -5,7 +5,7 @@ part balance, interrupts, remap, routes, proofs/replacing, proofs/totals
 import ./core_set { Core, CoreSet, max_cores }
 import ./lanes { SearchOrder }
 import ./layout { Layout, sharing_is_mutual }
-import ./route_table { Route, RouteChange, RouteTable }
+import ./route_table { Route, RouteChange, RouteTable, is_on }
 import ./tally { Tally }
 import ./window { Window, window_finds_nearest }
 
@@ -29,6 +29,18 @@ pub type Machine {
   claim if @are_groups_in_reach {
     every from, window in @windows { window.leaves_only_remote(@layout, from) }
   }
+  // A route is on an allowed, online core, or is waiting because there's none.
+  claim every number in 0..@routes.room() { is_placed_among(@routes.get(number), @online) }
+  // A core's count is its routes plus its unnamed interrupts, which only two calls change.
+  claim @interrupts.include(@routes)
+  claim every method except [assign_interrupt, release_interrupt] {
+    every core in 0..max_cores { @unnamed_on(core) == (old self).unnamed_on(core) }
+  }
+  // Only adding and fetching count as telling the caller a route's place.
+  claim every method except [add_route, fetch_route_change] {
+    every number: Int { @told(number) == (old self).told(number) }
+  }
+  claim every method { @route_room() == (old self).route_room() }
 
 pub data NoSuchCore { core: Core }
 
@@ -40,6 +52,7 @@ pub NoSuchCore is Shown {
 pub fn Machine.new(take layout: Layout, route_room: Size = 0) -> Machine {
   claim identical(result.layout, old layout) and result.online == result.layout.cores
   claim every core in 0..max_cores { result.interrupts_on(core) == 0 }
+  claim result.route_room() == route_room and every number: Int { result.route(number) is none }
 
   online = layout.cores
   orders = lanes.search_orders(layout)
@@ -73,8 +86,14 @@ fn end_of(cores: CoreSet) -> Int {
 // interrupts are still counted until they're released.
 pub fn Machine.take_offline(edit self, cores: CoreSet) {
   claim never allocates
+  claim never panics except [Tally.increment]
   claim @online == (old @online).without(cores)
-  claim every core in 0..max_cores { @unnamed_on(core) == (old self).unnamed_on(core) }
+  claim every number: Int { @route(number)?.allowed == (old self).route(number)?.allowed }
+  claim every number: Int {
+    if (old self).route(number)?.place is some(core) and not cores.has(core) {
+      @route(number)?.place == core
+    }
+  }
 
   @online = @online.without(cores)
   if @routes.is_empty() { return }
@@ -86,9 +105,14 @@ pub fn Machine.take_offline(edit self, cores: CoreSet) {
 // fails and changes nothing.
 pub fn Machine.bring_online(edit self, cores: CoreSet) fails NoSuchCore {
   claim never allocates
+  claim never panics except [Tally.increment]
   claim succeeds == @layout.cores.has_all(cores)
   claim @online == if succeeds { (old @online).union(cores) } else { old @online }
-  claim every core in 0..max_cores { @unnamed_on(core) == (old self).unnamed_on(core) }
+  claim if fails { identical(self, old self) }
+  claim every number: Int { @route(number)?.allowed == (old self).route(number)?.allowed }
+  claim every number: Int {
+    if (old self).route(number)?.place is some(core) { @route(number)?.place == core }
+  }
 
   if cores.without(@layout.cores).first() is some(core) { fail NoSuchCore { core } }
   @online = @online.union(cores)

@@ -52,6 +52,12 @@ pub inline fn RouteTable.room(self) -> Size { @routes.size }
 
 pub inline fn RouteTable.get(self, number: Int) -> Route? { try @routes.get(number) }
 
+pub spec fn RouteTable.told_of(self, number: Int) -> Core? { try @told.get(number) }
+
+pub spec fn RouteTable.has_change(self, number: Int) -> Bool {
+  @get(number) is some(route) and route.place != @told_of(number)
+}
+
 pub inline fn RouteTable.is_empty(self) -> Bool {
   claim result == every number in 0..@room() { @get(number) is none }
 
@@ -71,6 +77,7 @@ pub inline fn RouteTable.put(edit self, number: Int, route: Route?) {
     @get(other) == if other == number { route } else { (old self).get(other) }
   }
 
+  claim every other: Int { @told_of(other) == (old self).told_of(other) }
   claim every core in 0..max_cores {
     @count_on(core) - (old self).count_on(core)
       == Int(is_on(route, core)) - Int(is_on((old self).get(number), core))
@@ -86,12 +93,20 @@ pub inline fn RouteTable.put(edit self, number: Int, route: Route?) {
 // Records that the caller has been told this route's place.
 pub fn RouteTable.mark_told(edit self, number: Int) {
   proved require 0 <= number < @room()
+  claim @routes == old @routes
+  claim every other: Int {
+    @told_of(other) == if other == number { @get(number)?.place } else { (old self).told_of(other) }
+  }
 
   @told[number] = @get(number)?.place
 }
 
 pub fn RouteTable.fetch_change(edit self) -> RouteChange? {
+  claim @routes == old @routes
+
   for number in @changes_start..@changes_end {
+    invariant every lower in 0..number { not @has_change(lower) }
+
     route = @get(number) else continue
     told = @told[number]
     if route.place != told {
