@@ -1,6 +1,6 @@
 // A running machine: its layout, which of its cores are online, and the choices among those.
 
-part balance, interrupts, remap, routes, proofs/replacing, proofs/totals
+part balance, interrupts, remap, routes, proofs/balancing, proofs/replacing, proofs/totals
 
 import ./core_set { Core, CoreSet, max_cores }
 import ./lanes { SearchOrder }

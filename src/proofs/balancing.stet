@@ -1,0 +1,153 @@
+// Why balancing ends, and why its counts tell it which routes are misplaced.
+
+part of machine
+
+// The totals that an interrupt on this core would be compared by.
+spec fn InterruptCounts.totals(self, layout: Layout, core: Core) -> (Int, Int, Int, Int) {
+  (
+    @at(:core, core),
+    @total(layout.siblings_of(core)),
+    @total(layout.memory_group_of(core)),
+    @total(layout.cache_of(core)),
+  )
+}
+
+proof fn loads_are_totals(counts: InterruptCounts, layout: Layout) {
+  require counts.add_up(layout)
+  claim every core in 0..max_cores {
+    if layout.cores.has(core) {
+      counts.load(core) == counts.totals(layout, core)
+        and counts.total(CoreSet.only(core)) == counts.at(:core, core)
+    }
+  }
+
+  unfold counts.add_up(layout)
+  prove every core in 0..max_cores { Level.core.around(layout, core) == CoreSet.only(core) }
+}
+
+spec fn InterruptCounts.has_one_more(self, off: InterruptCounts, core: Core) -> Bool {
+  every other in 0..max_cores {
+    @at(:core, other) == off.at(:core, other) + Int(other == core)
+  }
+}
+
+proof fn totals_gain_one(off: InterruptCounts, on: InterruptCounts, core: Core) {
+  require on.has_one_more(off, core)
+  claim every cores: CoreSet { on.total(cores) == off.total(cores) + Int(cores.has(core)) } by {
+    total_changes(off, on, cores, core)
+  }
+}
+
+// The square of a set's total, at its first core, and 0 at its others.
+spec fn InterruptCounts.square_at(self, layout: Layout, level: Level, core: Int) -> Int {
+  opaque
+
+  claim result >= 0
+
+  if not (0 <= core < max_cores) { return 0 }
+  cores = level.around(layout, core)
+  if cores.first() == core { @total(cores) * @total(cores) } else { 0 }
+}
+
+spec fn InterruptCounts.squares(self, layout: Layout, level: Level) -> Int {
+  opaque
+
+  claim result >= 0
+
+  range_list(0, max_cores).sum(core => @square_at(layout, level, core))
+}
+
+// Every move lowers this. At the first level where the route's new core is quieter, the sum of the
+// squares falls, and at the levels before that it stays the same.
+spec fn Machine.unevenness(self) -> (Int, Int, Int, Int) {
+  (
+    @interrupts.squares(@layout, :core),
+    @interrupts.squares(@layout, :siblings),
+    @interrupts.squares(@layout, :memory_group),
+    @interrupts.squares(@layout, :cache),
+  )
+}
+
+proof fn level_is_shared(layout: Layout, level: Level, a: Core, b: Core) {
+  claim level.around(layout, a).has(b) == (level.around(layout, a) == level.around(layout, b))
+
+  sharing_is_mutual(layout, a, b)
+}
+
+proof fn square_grows(
+  off: InterruptCounts,
+  on: InterruptCounts,
+  layout: Layout,
+  level: Level,
+  core: Core,
+  at: Core,
+) {
+  spec cores = level.around(layout, core)
+
+  require on.has_one_more(off, core)
+
+  claim on.square_at(layout, level, at) - off.square_at(layout, level, at)
+    == if cores.first() == at { 2 * off.total(cores) + 1 } else { 0 }
+
+  total_changes(off, on, level.around(layout, at), core)
+  level_is_shared(layout, level, core, at)
+  level_is_shared(layout, level, at, core)
+  unfold on.square_at(layout, level, at)
+  unfold off.square_at(layout, level, at)
+}
+
+proof fn squares_grow(off: InterruptCounts, on: InterruptCounts, layout: Layout, core: Core) {
+  require on.has_one_more(off, core)
+  claim every level: Level {
+    on.squares(layout, level)
+      == off.squares(layout, level) + 2 * off.total(level.around(layout, core)) + 1
+  } by {
+    level_grows(off, on, layout, level, core)
+  }
+}
+
+proof fn level_grows(
+  off: InterruptCounts,
+  on: InterruptCounts,
+  layout: Layout,
+  level: Level,
+  core: Core,
+) {
+  spec cores = level.around(layout, core)
+
+  require on.has_one_more(off, core)
+
+  claim on.squares(layout, level) == off.squares(layout, level) + 2 * off.total(cores) + 1
+
+  prove cores.has(core)
+  spec first = cores.first() else core
+  prove every at in 0..max_cores {
+    on.square_at(layout, level, at) - off.square_at(layout, level, at)
+      == if at == first { 2 * off.total(cores) + 1 } else { 0 }
+  } by {
+    square_grows(off, on, layout, level, core, at)
+  }
+
+  sum_differs_at(
+    range_list(0, max_cores),
+    first,
+    at => off.square_at(layout, level, at),
+    at => on.square_at(layout, level, at),
+  )
+}
+
+// What balancing keeps true as it goes.
+spec fn Machine.is_rebalanced_from(self, start: Machine, moves: Int) -> Bool {
+  identical(@layout, start.layout)
+    and @online == start.online
+    and @route_room() == start.route_room()
+    and (every number: Int { @route(number)?.allowed == start.route(number)?.allowed })
+    and (every number: Int { @told(number) == start.told(number) })
+    and (every core in 0..max_cores { @unnamed_on(core) == start.unnamed_on(core) })
+    and if moves == 0 {
+      identical(@routes, start.routes)
+        and every number: Int { @is_misplaced(number) == start.is_misplaced(number) }
+    } else {
+      any number in 0..start.route_room() { start.is_misplaced(number) }
+    }
+}
