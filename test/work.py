@@ -55,17 +55,40 @@ LIMITS = {
     "lost = machine.layout.cache_of(from); _ = machine.remap(lost, lost.complement())": REMAP,
 }
 
+# These run on a machine with room for one route, so each makes one choice at most. A route needs
+# one of the machine's cores, so its allowed set has some added.
+ADD = "_ = machine.add_route(0, set.union(CoreSet.only(0)))"
+OWN = "own = CoreSet.only(machine.route(0)?.place else 0)"
+PLACE = [700, 700, 1850, 1850, 1850, 1850]
+HOTPLUG = [810, 810, 2200, 2200, 2200, 2200]
+BALANCE = [590, 590, 1750, 1750, 1750, 1750]
+
+ROUTE_LIMITS = {
+    f"machine.remove_route(0); {ADD}": PLACE,
+    f"{OWN}; machine.change_route(0, set.union(CoreSet.range(0, 1)).without(own))": PLACE,
+    f"{OWN}; machine.take_offline(own); machine.bring_online(own)": HOTPLUG,
+    "machine.take_offline(all); machine.bring_online(machine.layout.cores)": HOTPLUG,
+    "_ = machine.balance_routes()": BALANCE,
+}
+
+# These run on a machine with room for 1,000 routes and none in use, and mustn't go through it.
+EMPTY_ROOM_LIMITS = {
+    "machine.take_offline(set); machine.bring_online(machine.layout.cores)": [250] * 6,
+    "_ = machine.balance_routes(); _ = machine.fetch_route_change()": [100] * 6,
+}
+
 
 # Returns the work of one call, for each layout, source and set. Each case also runs with no calls,
 # so that building its machine isn't counted.
-def work_by_case(call):
+def work_by_case(call, room=0, setup=()):
     line = "; ".join([
         "(all, low, high) = (CoreSet.all(), CoreSet.range(0, 127), CoreSet.range(128, 255))",
-        f"var machine = Machine.new(each({', '.join(LAYOUTS)}))",
+        f"var machine = Machine.new(each({', '.join(LAYOUTS)}), {room})",
         "last = machine.online.count() - 1",
         "_ = machine.assign_interrupt()",
         f"from = each({', '.join(SOURCES)})",
         f"set = each({', '.join(SETS)})",
+        *setup,
         f"for _ in 0..each(0, {REPEATS}) {{ {call} }}",
     ])
     command = ["stet", "eval", "coresets.stet", "--cost", "--json", line]
@@ -83,11 +106,18 @@ problems = []
 if min(work_by_case("for core in 0..16 { _ = set.word0 >> core }").values()) < 16 * 8:
     problems.append("a loop counts as less work than it did, so the limits have to be set again")
 
-for call, limits in LIMITS.items():
-    for (layout, source, cores), work in work_by_case(call).items():
-        limit = limits[LAYOUTS.index(layout)]
-        if work > limit:
-            problems.append(f"{call}: {work} is over {limit} on {layout}, from {source}, {cores}")
+
+def check(limits_by_call, room=0, setup=()):
+    for call, limits in limits_by_call.items():
+        for (layout, source, cores), work in work_by_case(call, room, setup).items():
+            limit = limits[LAYOUTS.index(layout)]
+            if work > limit:
+                problems.append(f"{call}: {work} is over {limit} on {layout}, {source}, {cores}")
+
+
+check(LIMITS)
+check(ROUTE_LIMITS, 1, [ADD])
+check(EMPTY_ROOM_LIMITS, 1000)
 
 if problems:
     sys.exit("\n".join(problems))
