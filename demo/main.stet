@@ -2,6 +2,15 @@
 
 import coresets { Core, CoreSet, Layout, Machine }
 
+// A device's position in this table is the number of its route.
+table Device | allowed: Str {
+  timer      | "0-15"
+  disk       | "0-15"
+  network    | "0-15"
+  keyboard   | "0-15"
+  camera     | "4,12"
+}
+
 fn sets(lists: Str) -> List<CoreSet> { lists.words().map(list => CoreSet.parse(list)) }
 
 // Prefers an idle core, and otherwise queues the task on the nearest busy one.
@@ -17,14 +26,21 @@ fn wake_task(machine: Machine, last_core: Core, allowed: CoreSet, idle: CoreSet)
   Console.print("A task from core {last_core}, allowed on {allowed}, with {idle} idle, {outcome}")
 }
 
-fn assign_interrupt(edit machine: Machine, device: Str) -> Core? {
-  chosen = machine.assign_interrupt()
-  match chosen {
-    some(core) => Console.print("The {device} interrupts core {core}")
-    none => Console.print("No core can take the {device}")
+fn describe(place: Core?) -> Text {
+  match place {
+    some(core) => "core {core}"
+    none => "no core"
   }
+}
 
-  chosen
+// A real kernel would write each change to its interrupt controller.
+fn reprogram(edit machine: Machine) {
+  while machine.fetch_route_change() is some(change) {
+    device = Device.all[change.number]
+    Console.print(
+      "The {device.name} moves from {describe(change.told)} to {describe(change.place)}"
+    )
+  }
 }
 
 fn main() {
@@ -35,18 +51,19 @@ fn main() {
     memory_groups: sets("0-3,8-11 4-7,12-15"),
   )
 
-  var machine = Machine.new(layout)
+  var machine = Machine.new(layout, route_room: Device.all.size)
   for idle in sets("3-4,8-9 3-4,9 3-4 4") { wake_task(machine, 0, layout.cores, idle) }
   wake_task(machine, 0, CoreSet.parse("2-3"), CoreSet.parse("4"))
 
-  var routes = Map<Text, Core?>()
-  for device in ["timer", "disk", "network card", "keyboard"] {
-    routes[device] = assign_interrupt(edit machine, device)
+  for number, device in Device.all {
+    place = machine.add_route(number, CoreSet.parse(device.allowed))
+    Console.print("The {device.name} interrupts {describe(place)}")
   }
 
   unplugged = CoreSet.parse("4,12")
   machine.take_offline(unplugged)
   Console.print("Cores {unplugged} go offline, which leaves {machine.online}")
+  reprogram(edit machine)
   wake_task(machine, 4, unplugged, layout.cores)
 
   pinned = CoreSet.parse("0,4,12")
@@ -54,10 +71,14 @@ fn main() {
     Console.print("The set {pinned} becomes {remapped}")
   }
 
-  for device, edit route in routes {
-    if route is some(core) and unplugged.has(core) {
-      machine.release_interrupt(core)
-      route = assign_interrupt(edit machine, device)
-    }
-  }
+  machine.take_offline(layout.memory_group_of(4))
+  Console.print("The rest of their memory group follows, which leaves {machine.online}")
+  reprogram(edit machine)
+
+  machine.bring_online(layout.cores)
+  Console.print("They all come back")
+  reprogram(edit machine)
+
+  Console.print("Balancing makes {machine.balance_routes().with_noun("move", "moves")}")
+  reprogram(edit machine)
 }
