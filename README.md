@@ -1,7 +1,8 @@
 # coresets
 Sets of processor cores for a kernel, and quick ways to choose among them. A set is four words, for
 cores 0 to 255. Tell the package which cores are siblings, share a cache or share a memory group,
-and it finds the nearest idle core, spreads interrupts, and mends sets when cores go offline.
+and it finds the nearest idle core, spreads interrupts, and moves them and mends sets when cores go
+offline.
 
 Add it to your program with `stet add PATH/TO/coresets kernel/coresets`.
 
@@ -38,9 +39,9 @@ demo/main.stet goes further, with a layout that's written out by hand.
 |-|-|
 | `nearest_idle(from, allowed, idle)` | Tries `from`, its siblings, its cache, its memory group and then the rest, among the cores that are allowed, online and idle. |
 | `nearest(from, allowed)` | The same, idle or not, for when every core is busy. |
-| `assign_interrupt(allowed)` | Chooses the allowed, online core with the fewest interrupts, and counts one more there. |
-| `release_interrupt(core)`, `interrupts_on(core)` | Takes one off a core, and reads its count. |
-| `take_offline(cores)`, `bring_online(cores)` | Changes `online`. Move an offline core's interrupts yourself, by releasing each one and assigning it again. |
+| `assign_interrupt(allowed)` | Chooses the allowed, online core with the fewest interrupts, and counts one more there. This interrupt is unnamed, and never moves. |
+| `release_interrupt(core)`, `interrupts_on(core)` | Takes an unnamed one off a core, and reads its count, which includes its routes. |
+| `take_offline(cores)`, `bring_online(cores)` | Changes `online`, and places the routes that lose their core or were waiting for one. |
 | `remap(set, allowed)` | Keeps the set's allowed, online cores, and replaces each other one with the nearest spare core. |
 
 A choice returns none if there's no core to choose. `assign_interrupt` and `remap` allow every core
@@ -56,13 +57,65 @@ unless you say otherwise.
 
 A Layout and a Machine keep about 30 KB between them for 256 cores, or 50 KB if each has its own
 cache and memory group, and 4 KB for cores 0 to 15. Up to 2 KB of that is in the value itself, and
-the rest is allocated as they're built. After that only `"{set}"` and error messages use the heap.
+the rest is allocated as they're built. Room for routes takes another 2 KB, and 48 bytes for each.
+After that only `"{set}"` and error messages use the heap.
 The package also has 9 KB of constant tables. A Machine has no lock of its own, so guard it as you
 would your run queues. Check a core's number from outside with `Core.of(n)`, since one that isn't
 from 0 to 255 panics.
 
 **Any call may use vector registers,** so save a task's before you make one. Assigning and releasing
 interrupts ask for them, and the compiler also uses them unasked, as in `bring_online` and `write`.
+
+## Routes
+A route is a numbered interrupt that the machine keeps placed for you. Its place is a core, or none
+while it waits for an allowed core to come online.
+
+```stet
+import kernel/coresets { CoreSet, Layout, Machine }
+
+fn main() {
+  // Four cores, with room for routes 0 to 15.
+  var machine = Machine.new(Layout.regular(1, 1, 4, 1), route_room: 16)
+  for number in 0..8 {
+    if machine.add_route(number) is some(core) { Console.print("send {number} to {core}") }
+  }
+
+  machine.take_offline(CoreSet.parse("2-3"))  // The counts are now 4, 4, 0, 0.
+  reprogram(edit machine)
+
+  machine.bring_online(CoreSet.parse("2-3"))
+  _ = machine.balance_routes()  // They're 2, 2, 2, 2 again.
+  reprogram(edit machine)
+}
+
+fn reprogram(edit machine: Machine) {
+  while machine.fetch_route_change() is some(change) {
+    match change.place {
+      some(core) => Console.print("send {change.number} to {core}")
+      none => Console.print("mask {change.number}")
+    }
+  }
+}
+```
+
+| On a Machine | What it does |
+|-|-|
+| `add_route(number, allowed)` | Places a new route as `assign_interrupt` would, and returns its place. It allows every core unless you say otherwise. |
+| `route(number)` | Returns its `place`, and its `allowed` set as you gave it, or none if there's no such route. |
+| `change_route(number, allowed)` | Changes its allowed set. It stays if its core is still allowed, and is otherwise placed again. |
+| `remove_route(number)` | Removes it, and frees its number. |
+| `balance_routes(limit)` | Moves misplaced routes until there are none, or it has made `limit` moves, and returns how many it made. There's no limit unless you give one, and a negative one panics. |
+| `fetch_route_change()` | Returns the lowest-numbered route that isn't where you were last told: its `number`, the place that you were `told`, and its `place` now. It returns none if there's no change. Only this and `add_route` count as telling you. |
+
+Adding, changing and removing fail with a `RouteError`, and change nothing, if the number is
+`outside_room`, is `in_use` or has `no_such_route`, or if the set has `no_allowed_core` that the
+machine has.
+
+A route is misplaced if, with it taken off, an allowed, online core would be strictly quieter than
+its own, by the counts that assigning compares. **Balancing never tries a chain of moves,** so it can
+stop short of the most even spread. Say that core 0 has two routes, of which one may also use core
+1, and core 1 has a route that may also use core 2. Neither is misplaced, so the counts stay at 2,
+1, 0, though moving both would give 1, 1, 1.
 
 ## Speed
 `nearest` and `nearest_idle` have no loop, and are compiled into their callers.
@@ -91,6 +144,26 @@ These times are for 256 cores on a shared 2.1 GHz Xeon, and are the best from
 bench/load.stet plays a busy kernel: a million wake-ups, among which interrupts move, cores go
 offline and sets are remapped and printed. That takes about 17 ms on 256 cores, and 8 ms on 16.
 
+Hotplug goes through the room for routes, unless there are no routes, so give no more room than you
+need. Fetching every change goes through it once at most. Balancing goes through it until a pass
+makes no move. These times are for 1,000 routes that may go anywhere on the same 256 cores, and are
+the best from `stet build bench/routes.stet -o tmp/routes && tmp/routes`.
+
+| With 1,000 routes | Time |
+|-|-|
+| Adding them all | 78 µs |
+| Changing all their sets to one memory group | 106 µs |
+| Removing them all | 29 µs |
+| Taking one core offline, or 64 | 3 µs, or 32 µs |
+| Fetching all of those changes | 1 to 2 µs |
+| Bringing the cores back | 1 µs |
+| Balancing after that | 250 µs |
+| Balancing with nothing to move | 120 µs |
+
+Narrow sets that overlap take more passes. With each route allowed on two neighboring cores, we've
+seen balancing take 1 ms for 1,000 routes, and 6 s for 100,000. A limit on its moves also limits its
+passes.
+
 ## What's proved
 These hold of the calls that you make, for every layout and every set.
 - **Tasks.** `nearest` returns a core that's allowed and online, and no other such core is nearer.
@@ -100,8 +173,18 @@ These hold of the calls that you make, for every layout and every set.
 - **Interrupts.** One goes to an allowed, online core that has the fewest, or to none exactly when
   there's no such core. A tie goes to the core whose siblings have the fewest between them, then its
   memory group, then its cache, and then to the lowest number. Assigning or releasing one changes
-  that core's count by one and no other core's, and taking cores offline or bringing them online
-  changes no count. Releasing fails exactly when the core has none.
+  that core's count by one and no other core's. A core's count is its routes plus its unnamed
+  interrupts, and no other call changes the unnamed ones. Releasing fails exactly when the core has
+  none of those.
+- **Routes.** After every call, each route is on an allowed, online core, or is waiting exactly
+  because there's none. A new one goes where an interrupt would. Adding, changing and removing fail
+  exactly when they should, and then change nothing, and they never touch another route. A route
+  whose core is still allowed and online stays there, unless you balance. Its allowed set is the one
+  that you last gave.
+- **Changes.** A fetch gives the lowest-numbered route that isn't where you were last told, with
+  both places. When it gives none, every route is where you were told.
+- **Balancing.** It always ends, and never reports more moves than its limit. If it reports fewer,
+  no route is misplaced. If none was to begin with, no route moves.
 - **Remapping.** A remapped set has only allowed, online cores, and keeps all of those that it had.
   It has as many cores as it had on this machine, or else every allowed, online core, and is none
   exactly when that's no cores. Its new cores are those that the lost ones would get by taking
@@ -116,20 +199,27 @@ These hold of the calls that you make, for every layout and every set.
   the cores that they should. `first` finds the lowest, and `first_around` the next one round.
   Each step of `cores` gives the lowest core that it hasn't yet given.
 - **Panics.** `nearest`, `nearest_idle`, `remap`, `release_interrupt`, `parse` and printing can't
-  panic, unless your closure does. `remap` and printing always end. `assign_interrupt` checks as it
-  runs that a count still fits in an Int, and has no other panic.
+  panic, unless your closure does, and nor can looking up or removing a route or fetching a change.
+  `remap` and printing always end. `assign_interrupt` and the calls that place routes check as they
+  run that a count still fits in an Int, and have no other panic.
 
-The compiler also checks that choosing, remapping, parsing and `write` never allocate.
+The compiler also checks that choosing, remapping, parsing, `write`, hotplug and the calls on routes
+never allocate.
 
 ## What's only tested
 - **That choosing never goes through the cores one by one.** test/work.py counts the work of each
   call, on six layouts with sparse and dense sets, and fails if there's room in it for such a loop.
-  `remap` is only counted where it loses one core or one whole cache.
+  `remap` is only counted where it loses one core or one whole cache, and the calls on routes where
+  there's one route or none.
+- Which core a route gets when it's placed again, the order in which hotplug and balancing take the
+  routes, and the exact number of moves.
 - That each level of a regular machine stays within one interrupt of even, over a long run of
   interrupts that may go anywhere and aren't released. The proof is about where each one goes.
-- The reason that's given for refusing a layout or a list, and the position in a parse error.
+- The reason that's given for refusing a layout, a list or a call on a route, and the position in a
+  parse error.
 - Which counts `Layout.regular` accepts, the layout that it builds, and what `distance` returns.
 - That an optimized build gives the same answers on the busy kernel's load as it did before it was
-  tuned, which test/load.sh checks.
+  tuned, which test/load.sh checks. test/many_routes.sh runs 100,000 routes through one.
 
-The tests also compare every kind of choice with a plain model, on generated machines.
+The tests also compare every kind of choice, and runs of calls on routes, with a plain model, on
+generated machines.
