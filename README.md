@@ -112,10 +112,10 @@ Adding, changing and removing fail with a `RouteError`, and change nothing, if t
 machine has.
 
 A route is misplaced if, with it taken off, an allowed, online core would be strictly quieter than
-its own, by the counts that assigning compares. **Balancing never tries a chain of moves,** so it can
-stop short of the most even spread. Say that core 0 has two routes, of which one may also use core
-1, and core 1 has a route that may also use core 2. Neither is misplaced, so the counts stay at 2,
-1, 0, though moving both would give 1, 1, 1.
+its own, by the counts that assigning compares. **Balancing never tries a chain of moves,** so it
+can stop short of the most even spread. Say that core 0 has two routes, of which one may also use
+core 1, and core 1 has a route that may also use core 2. Neither is misplaced, so the counts stay at
+2, 1, 0, though moving both would give 1, 1, 1.
 
 ## Speed
 `nearest` and `nearest_idle` have no loop, and are compiled into their callers.
