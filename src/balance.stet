@@ -60,7 +60,10 @@ pub simd fn Machine.balance_routes(edit self, limit: MoveLimit = Int.max_value()
     earlier_moves = moves
     spec earlier = self
     for number in 0..@routes.room() {
+      // Only places change, within the limit.
       invariant earlier_moves <= moves <= limit and @is_rebalanced_from(old self, moves)
+
+      // A pass that moves nothing finds nothing misplaced, and any other evens the counts.
       invariant if moves == earlier_moves {
         @unevenness() == earlier.unevenness()
           and every done in 0..number { not @is_misplaced(done) }

@@ -209,7 +209,10 @@ fn place_waiting_routes(
   }
 
   for number in 0..routes.room() {
+    // Only places change, and the counts follow them.
     invariant counts.add_up(layout) and only_places_differ(old routes, old counts, routes, counts)
+
+    // Each route so far has kept its core, or has been given one if it could be.
     invariant every done in 0..number {
       is_kept_or_placed((old routes).get(done), routes.get(done), online)
     }

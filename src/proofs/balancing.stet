@@ -20,9 +20,6 @@ proof fn loads_are_totals(counts: InterruptCounts, layout: Layout) {
         and counts.total(CoreSet.only(core)) == counts.at(:core, core)
     }
   }
-
-  unfold counts.add_up(layout)
-  prove every core in 0..max_cores { Level.core.around(layout, core) == CoreSet.only(core) }
 }
 
 spec fn InterruptCounts.has_one_more(self, off: InterruptCounts, core: Core) -> Bool {
@@ -70,8 +67,6 @@ spec fn Machine.unevenness(self) -> (Int, Int, Int, Int) {
 
 proof fn level_is_shared(layout: Layout, level: Level, a: Core, b: Core) {
   claim level.around(layout, a).has(b) == (level.around(layout, a) == level.around(layout, b))
-
-  sharing_is_mutual(layout, a, b)
 }
 
 proof fn square_grows(
@@ -91,9 +86,6 @@ proof fn square_grows(
 
   total_changes(off, on, level.around(layout, at), core)
   level_is_shared(layout, level, core, at)
-  level_is_shared(layout, level, at, core)
-  unfold on.square_at(layout, level, at)
-  unfold off.square_at(layout, level, at)
 }
 
 proof fn squares_grow(off: InterruptCounts, on: InterruptCounts, layout: Layout, core: Core) {
@@ -119,7 +111,6 @@ proof fn level_grows(
 
   claim on.squares(layout, level) == off.squares(layout, level) + 2 * off.total(cores) + 1
 
-  prove cores.has(core)
   spec first = cores.first() else core
   prove every at in 0..max_cores {
     on.square_at(layout, level, at) - off.square_at(layout, level, at)
