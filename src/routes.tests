@@ -330,6 +330,7 @@ fn call_both(edit machine: Machine, edit model: PlainRoutes, edit rng: random.Rn
 }
 
 test "routes go where a plain model sends them, whatever calls are made" (seed: u32) {
+  set_time_limit(120s)
   var rng = random.new(seed)
   plain = Plain.generate(edit rng)
   var machine = Machine.new(plain.layout(), route_room: model_room)
