@@ -1,13 +1,18 @@
 # Notes
 
 ## Open questions
-None.
+- **Should a favored core draw a task out of its cache while a core there is idle?** For now it
+  doesn't. The ticket for favored cores prefers one to any that isn't, but SPEC.md says that an idle
+  core sharing the task's cache is preferred to a more distant one, and the ticket doesn't withdraw
+  that. So on the regular machine of 16 cores, a task from core 0, with 1,4-5 idle and 4-5 favored,
+  goes to 1 and not to 4. If it should go to 4, SPEC.md and rule 3 have to change.
 
 ## Rules that must always hold
 1. My task or interrupt is never sent to a core that's offline, or that I didn't allow.
-2. I'm told that there's no core exactly when there's none to choose.
-3. My task gets the nearest idle core, so it never leaves its cache while an allowed, online core
-   there is idle.
+2. I'm told that there's no core exactly when there's none to choose, whichever cores I favor.
+3. My task never goes to a busy core when I ask for an idle one, and never leaves its cache while an
+   allowed, online core there is idle, whichever cores I favor. If no favored core is allowed,
+   online and idle, it gets the nearest idle core.
 4. No core is given an interrupt while another that could take it has fewer.
 5. A remapped set keeps every core that it can, and only shrinks when there are no cores to spare.
 6. A set that I print and parse back has the same bits.
@@ -27,6 +32,10 @@ None.
   equally far.
 - Among equally near cores, a task goes to one in its own memory group if it can, and then to the
   next one above its last core, wrapping round to 0.
+- A task whose own core is allowed, online and idle stays there, favored or not. Otherwise it takes
+  the nearest favored core that rule 3 lets it, with the same ties, even over its own sibling. Once
+  its cache has no core to offer, a favored one in any memory group beats one that isn't in its own.
+- Favoring a core that's busy, offline, not allowed or not on the machine does nothing.
 - Among cores with equally few interrupts, the one whose siblings have the fewest wins, then the one
   whose memory group does, then its cache, and then the lowest number.
 - Unnamed interrupts never move. An offline core's count toward its siblings, cache and memory group
