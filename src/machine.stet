@@ -188,25 +188,48 @@ fn Machine.nearest_by_rings(self, from: Core, allowed: CoreSet) -> Core? {
     .first_around(from)
 }
 
-// Like nearest, among the idle cores. It returns none if no allowed, online core is idle.
-pub inline fn Machine.nearest_idle(self, from: Core, allowed: CoreSet, idle: CoreSet) -> Core? {
+// Like nearest, among the idle cores. It returns none if no allowed, online core is idle. A task
+// that has to move prefers a favored core, but won't leave its cache for one while a core there
+// could run it.
+pub inline fn Machine.nearest_idle(
+  self,
+  from: Core,
+  allowed: CoreSet,
+  idle: CoreSet,
+  favored: CoreSet = CoreSet.empty(),
+) -> Core? {
+  spec usable = allowed.intersection(idle).intersection(@online)
+  spec wanted = favored_choices(usable, @layout.cache_of(from), favored)
+
   claim never allocates
   claim never panics
-  claim @layout.is_nearest(from, allowed.intersection(idle).intersection(@online), result)
+  claim if usable.has(from) {
+    result == from
+  } else {
+    @layout.is_nearest(from, if wanted.is_empty() { usable } else { wanted }, result)
+  }
+
+  // Whatever is favored, the core can run the task, and there's none only if no core can.
   claim if result is some(chosen) {
-    allowed.has(chosen)
-      and @online.has(chosen)
-      and idle.has(chosen)
-      and every core in 0..max_cores {
-        if allowed.has(core) and @online.has(core) and idle.has(core) {
-          @layout.distance(from, chosen).rank <= @layout.distance(from, core).rank
-        }
-      }
+    allowed.has(chosen) and @online.has(chosen) and idle.has(chosen)
   } else {
     every core in 0..max_cores {
       not (allowed.has(core) and @online.has(core) and idle.has(core))
     }
   }
+
+  // A nearer core is only passed over for a favored one, and never if it's favored itself.
+  claim if result is some(chosen) {
+    every core in 0..max_cores {
+      if allowed.has(core) and @online.has(core) and idle.has(core) {
+        @layout.distance(from, chosen).rank <= @layout.distance(from, core).rank
+          or favored.has(chosen) and not favored.has(core)
+      }
+    }
+  }
+
+  // Favoring only cores that can't run the task is the same as favoring none.
+  claim if usable.intersection(favored).is_empty() { @layout.is_nearest(from, usable, result) }
 
   // A task never loses its cache while a core there could run it. This doesn't rely on the ranks.
   claim every core in 0..max_cores {
@@ -218,5 +241,57 @@ pub inline fn Machine.nearest_idle(self, from: Core, allowed: CoreSet, idle: Cor
     }
   }
 
-  @nearest_in_both(from, allowed, idle)
+  // This test is compiled away in a call that leaves favored out.
+  candidates = if favored.is_empty() { idle } else { @narrow_idle(from, allowed, idle, favored) }
+  choice = @nearest_in_both(from, allowed, candidates)
+  prove if choice is none { usable.is_empty() }
+  prove if choice is none { wanted.is_empty() }
+  prove if usable.has(from) { choice == from }
+  prove if wanted.is_empty() { @layout.is_nearest(from, usable, choice) }
+  prove if not wanted.is_empty() and not usable.has(from) {
+    @layout.is_nearest(from, wanted, choice)
+  }
+
+  prove if choice is some(chosen) {
+    every core in 0..max_cores {
+      if usable.has(core) and (favored.has(core) or not favored.has(chosen)) {
+        @layout.turn(from, chosen) <= @layout.turn(from, core)
+      }
+    }
+  }
+
+  choice
+}
+
+// The idle cores to choose among. The cache comes before what's favored, and the task's own core
+// counts as favored, so that it's never passed over.
+inline fn Machine.narrow_idle(
+  self,
+  from: Core,
+  allowed: CoreSet,
+  idle: CoreSet,
+  favored: CoreSet,
+) -> CoreSet {
+  spec usable = allowed.intersection(idle).intersection(@online)
+  spec cache = @layout.cache_of(from)
+  spec wanted = favored_choices(usable, cache, favored)
+  claim every core in 0..max_cores { not result.has(core) or usable.has(core) }
+  claim result.is_empty() == usable.is_empty()
+  claim if usable.has(from) {
+    result.has(from)
+  } else if wanted.is_empty() {
+    every core in 0..max_cores { result.has(core) == usable.prefer(cache).has(core) }
+  } else {
+    every core in 0..max_cores { result.has(core) == wanted.has(core) }
+  }
+
+  near = allowed.intersection(idle).intersection(@online).prefer(@layout.cache_of(from))
+  prove every core in 0..max_cores { wanted.has(core) == (near.has(core) and favored.has(core)) }
+  near.prefer(favored.union(CoreSet.only(from)))
+}
+
+// The favored cores that a task may move to: those in its cache, unless no core there is usable.
+spec fn favored_choices(usable: CoreSet, cache: CoreSet, favored: CoreSet) -> CoreSet {
+  choices = usable.intersection(favored)
+  if usable.intersection(cache).is_empty() { choices } else { choices.intersection(cache) }
 }

@@ -99,6 +99,14 @@ pub fn Plain.nearest(self, from: Core, allowed: [Core]) -> Core? {
   @usable(allowed).min_by(core => @preference(from, core))
 }
 
+// Staying put comes first, then keeping the cache, then being favored, and then nearness.
+pub fn Plain.nearest_favoring(self, from: Core, allowed: [Core], favored: [Core]) -> Core? {
+  @usable(allowed).min_by(core => {
+    leaves_cache = @places[core]?.cache != @places[from]?.cache
+    (core != from, leaves_cache, not favored.has(core), @preference(from, core))
+  })
+}
+
 // The lowest is the best.
 pub fn Plain.preference(self, from: Core, to: Core) -> (Int, Bool, Int) {
   (@distance(from, to), @is_in_other_group(from, to), (to - from).floor_mod(max_cores))

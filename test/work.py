@@ -38,6 +38,7 @@ SETS = [
 # and each limit leaves too little room for a loop over that machine's cores.
 SCAN = [32, 32, 32, 32, 32, 32]
 NEAREST = [150, 150, 64, 160, 160, 160]
+FAVORED = [230, 230, 150, 240, 240, 240]
 INTERRUPT = [680, 680, 1400, 1500, 1700, 1700]
 REMAP = [280, 280, 280, 400, 400, 400]
 
@@ -47,6 +48,9 @@ LIMITS = {
     "_ = machine.nearest(from, set)": NEAREST,
     "_ = machine.nearest_idle(from, CoreSet.all(), set)": NEAREST,
     "_ = machine.nearest_idle(from, set, CoreSet.all())": NEAREST,
+    "_ = machine.nearest_idle(from, all, set, favored: all)": FAVORED,
+    "_ = machine.nearest_idle(from, all, CoreSet.only(from).complement(), favored: set)": FAVORED,
+    "_ = machine.nearest_idle(from, set, all, favored: set.complement())": FAVORED,
     "if machine.assign_interrupt(set) is some(core) { machine.release_interrupt(core) }": INTERRUPT,
     # These lose one core at most, however many they keep.
     "_ = machine.remap(CoreSet.only(from), set)": REMAP,
