@@ -26,6 +26,32 @@ fn wake_task(machine: Machine, last_core: Core, allowed: CoreSet, idle: CoreSet)
   Console.print("A task from core {last_core}, allowed on {allowed}, with {idle} idle, {outcome}")
 }
 
+// The idle cores, and those of them whose siblings are all idle too. An offline core slows no
+// sibling, so it should be marked idle.
+type IdleCores { all: CoreSet = CoreSet.empty(), whole: CoreSet = CoreSet.empty() }
+
+fn IdleCores.mark_idle(edit self, layout: Layout, core: Core) {
+  @all.add(core)
+  physical_core = layout.siblings_of(core)  // This includes the core itself.
+  if @all.has_all(physical_core) { @whole = @whole.union(physical_core) }
+}
+
+fn IdleCores.mark_busy(edit self, layout: Layout, core: Core) {
+  @all.remove(core)
+  @whole = @whole.without(layout.siblings_of(core))
+}
+
+// Wakes a few tasks from core 0, and favors the wholly idle physical cores.
+fn wake_favoring_whole_cores(machine: Machine, cores: CoreSet) {
+  var idle = IdleCores {}
+  for core in cores.cores() { idle.mark_idle(machine.layout, core) }
+  for _ in 0..4 {
+    core = machine.nearest_idle(0, CoreSet.all(), idle.all, favored: idle.whole) else return
+    Console.print("With {idle.all} idle and {idle.whole} favored, a task from 0 runs on {core}")
+    idle.mark_busy(machine.layout, core)
+  }
+}
+
 fn describe(place: Core?) -> Text {
   match place {
     some(core) => "core {core}"
@@ -54,6 +80,7 @@ fn main() {
   var machine = Machine.new(layout, route_room: Device.all.size)
   for idle in sets("3-4,8-9 3-4,9 3-4 4") { wake_task(machine, 0, layout.cores, idle) }
   wake_task(machine, 0, CoreSet.parse("2-3"), CoreSet.parse("4"))
+  wake_favoring_whole_cores(machine, CoreSet.parse("1-3,8-9,11"))
 
   for number, device in Device.all {
     place = machine.add_route(number, CoreSet.parse(device.allowed))
