@@ -5,6 +5,7 @@ import random
 import extra/timing
 
 data Query { from: Core, allowed: CoreSet, idle: CoreSet }
+data FavoringQuery { query: Query, favored: CoreSet }
 
 fn random_set(edit rng: random.Rng, percent: Int) -> CoreSet {
   var set = CoreSet.empty()
@@ -16,13 +17,19 @@ fn random_set(edit rng: random.Rng, percent: Int) -> CoreSet {
 }
 
 // There are too many for the processor to learn which way their branches go.
-fn queries(idle_percent: Int) -> timing.Inputs<Query> {
+fn queries(idle_percent: Int) -> List<Query> {
   var rng = random.new(1)
-  timing.inputs(List.filled_by(20_000, _ => Query {
+  List.filled_by(20_000, _ => Query {
     from: rng.below(max_cores),
     allowed: random_set(edit rng, 75),
     idle: random_set(edit rng, idle_percent),
-  }))
+  })
+}
+
+// The wholly idle physical cores are favored.
+fn with_favored(layout: Layout, query: Query) -> FavoringQuery {
+  whole = query.idle.cores().filter(core => query.idle.has_all(layout.siblings_of(core)))
+  FavoringQuery { query, favored: CoreSet.of(whole) }
 }
 
 fn nearest_idle_by_loop(machine: Machine, query: Query) -> Core? {
@@ -42,17 +49,27 @@ fn main() {
   machine.take_offline(CoreSet.parse("3,70-77,200"))
   for _ in 0..1000 { _ = machine.assign_interrupt() }
 
-  loads = [2, 30, 95].map(percent => (percent, queries(percent)))
-  some_load = queries(30)
+  loads = [2, 30, 95].map(percent => {
+    plain = queries(percent)
+    favoring = plain.map(query => with_favored(machine.layout, query))
+    (percent, timing.inputs(plain), timing.inputs(favoring))
+  })
+
+  some_load = timing.inputs(queries(30))
   lists = timing.inputs(List.filled_by(100, seed => {
     var rng = random.new(seed)
     "{random_set(edit rng, 50)}"
   }))
 
   report = timing.run((edit bench) => {
-    for (percent, load) in loads {
+    for (percent, load, favoring_load) in loads {
       bench.time("nearest_idle, {percent}% idle", load, query => {
         machine.nearest_idle(query.from, query.allowed, query.idle)
+      })
+
+      bench.time("  with favored cores, {percent}% idle", favoring_load, favoring => {
+        query = favoring.query
+        machine.nearest_idle(query.from, query.allowed, query.idle, favoring.favored)
       })
 
       bench.time(
