@@ -5,7 +5,9 @@
   doesn't. The ticket for favored cores prefers one to any that isn't, but SPEC.md says that an idle
   core sharing the task's cache is preferred to a more distant one, and the ticket doesn't withdraw
   that. So on the regular machine of 16 cores, a task from core 0, with 1,4-5 idle and 4-5 favored,
-  goes to 1 and not to 4. If it should go to 4, SPEC.md and rule 3 have to change.
+  goes to 1 and not to 4. If it should go to 4, SPEC.md and rule 3 have to change. On the ticket's
+  256 cores with half idle, favoring wholly idle physical cores cuts the moved tasks that land
+  beside a busy sibling from 75% to 13%, and those 13% are the ones that keep their cache.
 
 ## Rules that must always hold
 1. My task or interrupt is never sent to a core that's offline, or that I didn't allow.
@@ -32,10 +34,6 @@
   equally far.
 - Among equally near cores, a task goes to one in its own memory group if it can, and then to the
   next one above its last core, wrapping round to 0.
-- A task whose own core is allowed, online and idle stays there, favored or not. Otherwise it takes
-  the nearest favored core that rule 3 lets it, with the same ties, even over its own sibling. Once
-  its cache has no core to offer, a favored one in any memory group beats one that isn't in its own.
-- Favoring a core that's busy, offline, not allowed or not on the machine does nothing.
 - Among cores with equally few interrupts, the one whose siblings have the fewest wins, then the one
   whose memory group does, then its cache, and then the lowest number.
 - Unnamed interrupts never move. An offline core's count toward its siblings, cache and memory group

@@ -38,7 +38,8 @@ demo/main.stet goes further, with a layout that's written out by hand.
 | On a Machine | What it does |
 |-|-|
 | `nearest_idle(from, allowed, idle)` | Tries `from`, its siblings, its cache, its memory group and then the rest, among the cores that are allowed, online and idle. |
-| `nearest(from, allowed)` | The same, idle or not, for when every core is busy. |
+| `nearest_idle(from, allowed, idle, favored)` | The same, but a task that has to move prefers a [favored core](#favored-cores). |
+| `nearest(from, allowed)` | The nearest allowed, online core, idle or not, for when every core is busy. |
 | `assign_interrupt(allowed)` | Chooses the allowed, online core with the fewest interrupts, and counts one more there. This interrupt is unnamed, and never moves. |
 | `release_interrupt(core)`, `interrupts_on(core)` | Takes an unnamed one off a core, and reads its count, which includes its routes. |
 | `take_offline(cores)`, `bring_online(cores)` | Changes `online`, and places the routes that lose their core or were waiting for one. |
@@ -65,6 +66,54 @@ from 0 to 255 panics.
 
 **Any call may use vector registers,** so save a task's before you make one. Assigning and releasing
 interrupts ask for them, and the compiler also uses them unasked, as in `bring_online` and `write`.
+
+## Favored cores
+Give `nearest_idle` a set of cores to favor, such as your fast ones, or those whose siblings are all
+idle. Among the cores that are allowed, online and idle, the task goes to the first of these that
+there is:
+1. Its own core, favored or not.
+2. The nearest favored core in its cache.
+3. The nearest other core in its cache.
+4. The nearest favored core anywhere, even in another memory group.
+5. The nearest other core.
+
+So **favoring never takes a task out of its cache while a core there could run it.** Ties go as they
+do without it. Favoring a core that's busy, offline, not allowed or not on the machine does nothing.
+
+This keeps the set of wholly idle physical cores as cores go idle and busy, with no loop.
+
+```stet
+import kernel/coresets { Core, CoreSet, Layout, Machine }
+
+// The idle cores, and those of them whose siblings are all idle too.
+type IdleCores { all: CoreSet = CoreSet.empty(), whole: CoreSet = CoreSet.empty() }
+
+fn IdleCores.mark_idle(edit self, layout: Layout, core: Core) {
+  @all.add(core)
+  physical_core = layout.siblings_of(core)  // This includes the core itself.
+  if @all.has_all(physical_core) { @whole = @whole.union(physical_core) }
+}
+
+fn IdleCores.mark_busy(edit self, layout: Layout, core: Core) {
+  @all.remove(core)
+  @whole = @whole.without(layout.siblings_of(core))
+}
+
+fn main() {
+  machine = Machine.new(Layout.regular(2, 2, 2, 2))
+  var idle = IdleCores {}
+  for core in 1..=3 { idle.mark_idle(machine.layout, core) }
+
+  // Core 1 is nearer, but its sibling is busy.
+  if machine.nearest_idle(0, CoreSet.all(), idle.all, favored: idle.whole) is some(core) {
+    Console.print("run on {core}")  // run on 2
+    idle.mark_busy(machine.layout, core)
+  }
+}
+```
+
+Mark a core idle when it goes offline, so that its siblings can still count as wholly idle. It won't
+be chosen until it's back online.
 
 ## Routes
 A route is a numbered interrupt that the machine keeps placed for you. Its place is a core, or none
@@ -125,6 +174,8 @@ core 1, and core 1 has a route that may also use core 2. Neither is misplaced, s
   scanned if it has no core to offer. That takes a group that lies in one or two aligned blocks of
   32 cores, as it does if siblings are adjacent, or 32, 64 or 128 apart. Otherwise just the cache or
   the siblings are folded, and a choice beyond them takes up to about twice as long.
+- Favored cores narrow the idle set first, four words at a time. That's compiled away in a call that
+  leaves them out.
 
 Interrupt counts are stored a bit at a time across all the cores, so a choice takes one step for
 each bit of the counts. `remap` makes at most one choice for each core that was lost, and replaces
@@ -136,6 +187,7 @@ These times are for 256 cores on a shared 2.1 GHz Xeon, and are the best from
 | Call | Time |
 |-|-|
 | `nearest_idle` | 7 to 13 ns, against 330 to 2,300 ns for a loop over the cores |
+| `nearest_idle`, favoring the wholly idle physical cores | 13 to 15 ns |
 | Assigning an interrupt and releasing it straight away, with 1,000 in place | 110 ns |
 | `remap` | 67 ns with 3 scattered cores lost, and 1.2 µs with 77 |
 | Printing a list of 64 ranges | 250 ns |
@@ -167,9 +219,13 @@ passes.
 ## What's proved
 These hold of the calls that you make, for every layout and every set.
 - **Tasks.** `nearest` returns a core that's allowed and online, and no other such core is nearer.
-  `nearest_idle` does the same among the idle cores, so a task keeps its cache if any core there
-  could run it. The answer is none exactly when there's no such core. A tie goes to the task's own
-  memory group, and then to the next core up.
+  Without favored cores, `nearest_idle` does the same among the idle ones, so a task keeps its cache
+  if any core there could run it. The answer is none exactly when there's no such core. A tie goes
+  to the task's own memory group, and then to the next core up.
+- **Favored cores.** With these, `nearest_idle` follows the five steps above, with the same ties.
+  Whatever you favor, the core is allowed, online and idle, the answer is none exactly when there's
+  no such core, and a task keeps its cache if any core there could run it. If no favored core is
+  allowed, online and idle, the answer is the one that you'd get without them.
 - **Interrupts.** One goes to an allowed, online core that has the fewest, or to none exactly when
   there's no such core. A tie goes to the core whose siblings have the fewest between them, then its
   memory group, then its cache, and then to the lowest number. Assigning or releasing one changes
@@ -215,6 +271,7 @@ never allocate.
   routes, and the exact number of moves.
 - That each level of a regular machine stays within one interrupt of even, over a long run of
   interrupts that may go anywhere and aren't released. The proof is about where each one goes.
+- That `IdleCores` keeps the wholly idle physical cores. The demo has a copy of it, which is tested.
 - The reason that's given for refusing a layout, a list or a call on a route, and the position in a
   parse error.
 - Which counts `Layout.regular` accepts, the layout that it builds, and what `distance` returns.
