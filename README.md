@@ -230,34 +230,37 @@ These hold of the calls that you make, for every layout and every set.
   there's no such core. A tie goes to the core whose siblings have the fewest between them, then its
   memory group, then its cache, and then to the lowest number. Assigning or releasing one changes
   that core's count by one and no other core's. A core's count is its routes plus its unnamed
-  interrupts, and no other call changes the unnamed ones. Releasing fails exactly when the core has
-  none of those.
+  interrupts. Only assigning and releasing change the unnamed ones, so they stay on a core that goes
+  offline. Releasing fails exactly when the core has no unnamed interrupt.
 - **Routes.** After every call, each route is on an allowed, online core, or is waiting exactly
   because there's none. A new one goes where an interrupt would. Adding, changing and removing fail
-  exactly when they should, and then change nothing, and they never touch another route. A route
-  whose core is still allowed and online stays there, unless you balance. Its allowed set is the one
-  that you last gave.
+  exactly in the cases under [Routes](#routes), and then change nothing. They never touch another
+  route. A route whose core is still allowed and online stays there, unless you balance. Its allowed
+  set is the one that you last gave.
 - **Changes.** A fetch gives the lowest-numbered route that isn't where you were last told, with
   both places. When it gives none, every route is where you were told.
 - **Balancing.** It always ends, and never reports more moves than its limit. If it reports fewer,
-  no route is misplaced. If none was to begin with, no route moves.
+  no route is misplaced. If none was misplaced to begin with, no route moves. That it makes just as
+  many moves as it reports, and so keeps to the limit, is only tested.
 - **Remapping.** A remapped set has only allowed, online cores, and keeps all of those that it had.
-  It has as many cores as it had on this machine, or else every allowed, online core, and is none
-  exactly when that's no cores. Its new cores are those that the lost ones would get by taking
-  turns, lowest first, to choose the nearest spare one.
-- **Text.** `parse` accepts exactly the well-formed lists, and returns the cores that they name.
-  `"{set}"` and `write` print the same text, and it parses back to the same bits. The proof for
-  `write` is in proved.stet, for a closure that adds each character to a list.
+  It has as many of this machine's cores as before, or every allowed, online core if there are too
+  few for that. The answer is none exactly when the set would be empty. Its new cores are those that
+  the lost ones would get by taking turns, lowest first, to choose the nearest spare one.
+- **Text.** `parse` accepts exactly a blank list, or cores and upward ranges from 0 to 255 with
+  commas between them, such as `0-3, 8`. It returns the cores that the list names. `"{set}"` and
+  `write` print the same text, and it parses back to the same bits. The proof for `write` is in
+  proved.stet, for a closure that adds each character to a list.
 - **Layouts.** `Layout.new` accepts your lists exactly when there's a core, each is in one cache,
   one memory group and at most one set of siblings, and siblings share their cache and memory group.
   Each core then has the siblings, cache and memory group that you listed for it.
 - **Sets.** Those that you make with `only`, `of` or `range`, add to, remove from or combine have
   the cores that they should. `first` finds the lowest, and `first_around` the next one round.
   Each step of `cores` gives the lowest core that it hasn't yet given.
-- **Panics.** `nearest`, `nearest_idle`, `remap`, `release_interrupt`, `parse` and printing can't
-  panic, unless your closure does, and nor can looking up or removing a route or fetching a change.
-  `remap` and printing always end. `assign_interrupt` and the calls that place routes check as they
-  run that a count still fits in an Int, and have no other panic.
+- **Panics.** Passing a core outside 0 to 255, or a negative limit or room, panics. Apart from that,
+  `nearest`, `nearest_idle`, `remap`, `release_interrupt` and `parse` can't panic, and nor can
+  looking up or removing a route or fetching a change. Printing only panics if the closure that you
+  give `write` does. `assign_interrupt` and the calls that place routes only panic if a count
+  outgrows an Int. `remap` and printing always end.
 
 The compiler also checks that choosing, remapping, parsing, `write`, hotplug and the calls on routes
 never allocate.
@@ -267,8 +270,8 @@ never allocate.
   call, on six layouts with sparse and dense sets, and fails if there's room in it for such a loop.
   `remap` is only counted where it loses one core or one whole cache, and the calls on routes where
   there's one route or none.
-- Which core a route gets when it's placed again, the order in which hotplug and balancing take the
-  routes, and the exact number of moves.
+- Which core a route gets when it's placed again, and the order in which hotplug and balancing take
+  the routes.
 - That each level of a regular machine stays within one interrupt of even, over a long run of
   interrupts that may go anywhere and aren't released. The proof is about where each one goes.
 - That `IdleCores` keeps the wholly idle physical cores. The demo has a copy of it, which is tested.
