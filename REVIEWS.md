@@ -32,3 +32,55 @@ README.md or NOTES.md names each of these, and the program does as they say.
 4. **A number out of range panics, which in a kernel is a crash.** `nearest(256, …)`,
    `nearest(-1, …)`, `balance_routes(-1)` and a room of -1 all do. A route's number is refused with
    an error instead.
+
+## 2027-01-08, second review, at 7706959
+**One small bug, in a size that README.md gives. No wrong choice was found.**
+
+### Bug
+1. **Room for a route takes 57 bytes, and README.md says 48.**
+   - Input: `Machine.new(Layout.regular(4, 4, 8, 2), route_room: 1000)`, on x86-64, with an
+     allocator that counts what's asked of it.
+   - Right answer: about 50 KB more than with no room, since README.md says "Room for routes takes
+     another 2 KB, and 48 bytes for each". A kernel may size its boot heap by that.
+   - What it did: it took 59,048 bytes more. Room for 100,000 took 5.7 MB and not 4.8, and a release
+     build with room for 4 million mapped 228 MB and not 192.
+
+### What was tried
+This looked where the first review didn't.
+- Memory and stack, from C, through a small wrapper. The README's other memory sizes are about
+  right. Nothing leaked, and no call on a built machine touched the heap, even one that failed. The
+  compiler puts the stack at 2.7 KB to build a machine, and under 1 KB for each other call.
+- The package as a user gets it, by `stet add`. `stet release` passes for it, and for a caller that
+  says `must only panic explicitly`, `never allocates` and `never frees`.
+- Every call on a set, and both ways of printing one, against lists of Bools: 40,000 pairs, many
+  with runs that end at a word's edge.
+- Up to 2^18 interrupts on a core, around powers of two and back to 0, against a plain model.
+- Copying a machine in mid-run, and then running both. Neither affects the other.
+- Those last three, with mixed calls on odd machines, gave the same answers in plain, `--min`,
+  development, Wasm and JavaScript builds, and in the code for processors without AVX2. Builds for
+  arm64 and RISC-V compile, but weren't run.
+- All 14,038 regular layouts. Sampled distances are right, and every level stays within one of even
+  as routes are added, and is so again after hotplug, removals and balancing.
+- Choosing on layouts whose memory groups can't be folded took at most 24 ns, as README.md suggests.
+
+### For the owner to decide
+The first review's four still stand. The program does as README.md and NOTES.md say in these too.
+1. **A limit on balancing hardly shortens the longest call, and makes the whole job much slower.**
+   That matters if you use it to hold a lock briefly. Each call starts again from route 0. With
+   every route on core 0 of 256, and the other cores just brought online:
+
+   | Routes | Limit | Longest call | Until balanced |
+   |-|-|-|-|
+   | 1,000 | none | 0.4 ms | 0.4 ms |
+   | 1,000 | 1 | 0.25 ms | 110 ms |
+   | 10,000 | none | 5 ms | 5 ms |
+   | 10,000 | 1 | 3 ms | 15 s |
+   | 100,000 | none | 66 ms | 66 ms |
+   | 100,000 | 100 | 58 ms | 18 s |
+
+2. **A hex mask can be read as a list, with no error.** `00000000,00000030` is how Linux writes a
+   mask of cores 4-5, and `parse` gives 0,30, since leading zeros are allowed. A mask with a letter
+   in it is refused.
+3. **A C library that builds a machine can't be built with `--freestanding`,** because building one
+   allocates, and having a heap at boot doesn't help. So a kernel in C has to supply what Stet's
+   runtime needs from a C library. README.md only shows callers in Stet.
