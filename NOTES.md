@@ -1,20 +1,14 @@
 # Notes
 
 ## Open questions
-- **Should a favored core draw a task out of its cache while a core there is idle?** For now it
-  doesn't. The ticket for favored cores prefers one to any that isn't, but SPEC.md says that an idle
-  core sharing the task's cache is preferred to a more distant one, and the ticket doesn't withdraw
-  that. So on the regular machine of 16 cores, a task from core 0, with 1,4-5 idle and 4-5 favored,
-  goes to 1 and not to 4. If it should go to 4, SPEC.md and rule 3 have to change. On the ticket's
-  256 cores with half idle, favoring wholly idle physical cores cuts the moved tasks that land
-  beside a busy sibling from 75% to 13%, and those 13% are the ones that keep their cache.
+None.
 
 ## Rules that must always hold
 1. My task or interrupt is never sent to a core that's offline, or that I didn't allow.
 2. I'm told that there's no core exactly when there's none to choose, whichever cores I favor.
 3. My task never goes to a busy core when I ask for an idle one, and never leaves its cache while an
-   allowed, online core there is idle, whichever cores I favor. If no favored core is allowed,
-   online and idle, it gets the nearest idle core.
+   allowed, online core there is idle, whichever cores I favor. A favored core may draw it out of
+   its memory group. If no favored core is allowed, online and idle, it gets the nearest idle core.
 4. No core is given an interrupt while another that could take it has fewer.
 5. A remapped set keeps every core that it can, and only shrinks when there are no cores to spare.
 6. A set that I print and parse back has the same bits.
