@@ -56,13 +56,8 @@ unless you say otherwise.
   `complement`, `prefer`, `first`, `first_around`, and `cores` for a loop. Print it with `"{set}"`,
   or with `write`, which needs no heap.
 
-A Layout and a Machine keep about 30 KB between them for 256 cores, or 50 KB if each has its own
-cache and memory group, and 4 KB for cores 0 to 15. Up to 2 KB of that is in the value itself, and
-the rest is allocated as they're built. Room for routes takes another 2 KB, and 48 bytes for each.
-After that only `"{set}"` and error messages use the heap.
-The package also has 9 KB of constant tables. A Machine has no lock of its own, so guard it as you
-would your run queues. Check a core's number from outside with `Core.of(n)`, since one that isn't
-from 0 to 255 panics.
+A Machine has no lock of its own, so guard it as you would your run queues. Check a core's number
+from outside with `Core.of(n)`, since one that isn't from 0 to 255 panics.
 
 **Any call may use vector registers,** so save a task's before you make one. Assigning and releasing
 interrupts ask for them, and the compiler also uses them unasked, as in `bring_online` and `write`.
@@ -165,6 +160,20 @@ its own, by the counts that assigning compares. **Balancing never tries a chain 
 can stop short of the most even spread. Say that core 0 has two routes, of which one may also use
 core 1, and core 1 has a route that may also use core 2. Neither is misplaced, so the counts stay at
 2, 1, 0, though moving both would give 1, 1, 1.
+
+## Memory
+A Layout and a Machine take this much between them.
+
+| Machine | Memory |
+|-|-|
+| Cores numbered below 16 | 4 KB |
+| Up to 16 caches and 16 memory groups | 30 KB |
+| Any other | 50 KB |
+
+Up to 2 KB of that is in the value itself, and the rest is allocated as they're built. After that
+only `"{set}"` and error messages use the heap. The package also has 9 KB of constant tables.
+
+Room for routes takes another 2 KB, and 48 bytes for each.
 
 ## Speed
 `nearest` and `nearest_idle` have no loop, and are compiled into their callers.
