@@ -1,6 +1,6 @@
 // Builds machines for heap.c, which counts the memory that they take.
 
-import coresets { Layout, Machine }
+import coresets { CoreSet, Layout, Machine }
 
 export fn build_regular(
   groups: Int,
@@ -10,5 +10,15 @@ export fn build_regular(
   room: Size,
 ) -> Machine {
   layout = Layout.regular(groups, caches, cores, siblings) catch _ { panic("the counts are valid") }
+  Machine.new(layout, room)
+}
+
+export fn build_listed(
+  siblings: [CoreSet],
+  caches: [CoreSet],
+  groups: [CoreSet],
+  room: Size,
+) -> Machine {
+  layout = Layout.new(siblings, caches, groups) catch _ { panic("the lists are valid") }
   Machine.new(layout, room)
 }
