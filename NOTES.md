@@ -19,6 +19,7 @@ None.
 9. Once I've fetched every change, what I've been told is where every route is.
 10. Balancing always ends, and unless my limit stopped it, leaves no route misplaced.
 11. Once a machine is built, nothing that's done with its routes allocates.
+12. A layout and a machine take no more memory than README.md tells me to allow.
 
 ## Other rules
 - Every set has four 64-bit words, however small the machine, so cores are numbered 0 to 255.

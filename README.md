@@ -162,18 +162,21 @@ core 1, and core 1 has a route that may also use core 2. Neither is misplaced, s
 2, 1, 0, though moving both would give 1, 1, 1.
 
 ## Memory
-A Layout and a Machine take this much between them.
+A Layout and the Machine that's built from it take at most this much between them, even while
+they're being built. A KB is 1,000 bytes. Add whatever your allocator spends on each block.
 
 | Machine | Memory |
 |-|-|
-| Cores numbered below 16 | 4 KB |
-| Up to 16 caches and 16 memory groups | 30 KB |
-| Any other | 50 KB |
+| Cores numbered below 16 | 7 KB |
+| Up to 16 caches and 16 memory groups | 36 KB |
+| Any other | 56 KB |
 
 Up to 2 KB of that is in the value itself, and the rest is allocated as they're built. After that
-only `"{set}"` and error messages use the heap. The package also has 9 KB of constant tables.
+only `"{set}"`, error messages and copies use the heap. `Machine.new` copies the layout if you go on
+using yours, so read `machine.layout` instead. The package also has under 10 KB of constant tables.
 
-Room for routes takes another 2 KB, and 48 bytes for each.
+Room for routes takes another 2,048 bytes, and 57 bytes for each. In a development build or a test,
+allow 72 bytes for each.
 
 ## Speed
 `nearest` and `nearest_idle` have no loop, and are compiled into their callers.
@@ -279,6 +282,8 @@ never allocate.
   call, on six layouts with sparse and dense sets, and fails if there's room in it for such a loop.
   `remap` is only counted where it loses one core or one whole cache, and the calls on routes where
   there's one route or none.
+- The figures for the heap and the value under [Memory](#memory). test/memory.py reads them from
+  this page, and checks them on every regular layout and 2,000 others.
 - Which core a route gets when it's placed again, and the order in which hotplug and balancing take
   the routes.
 - That each level of a regular machine stays within one interrupt of even, over a long run of

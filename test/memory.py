@@ -11,15 +11,16 @@ import tempfile
 
 README = " ".join(open("README.md").read().split())
 
+UNITS = {"KB": 1000, "bytes": 1}
 ROOMS = [0, 1, 1000, 100_000]
 
 
 # Returns, in bytes, the figures that README.md has at each # of these words.
 def figures(words):
-    pattern = re.escape(words).replace(r"\#", r"([\d.]+) (KB|bytes)")
+    pattern = re.escape(words).replace(r"\#", r"([\d,]+) (KB|bytes)")
     found = re.search(pattern, README) or sys.exit(f"README.md no longer says: {words}")
     numbers, units = found.groups()[::2], found.groups()[1::2]
-    return [round(float(n) * (1000 if unit == "KB" else 1)) for n, unit in zip(numbers, units)]
+    return [int(n.replace(",", "")) * UNITS[unit] for n, unit in zip(numbers, units)]
 
 
 # A layout is given as its row of README.md's table, and its input to heap.c.
@@ -92,13 +93,15 @@ def check(what, taken, allowed):
         problems[what, allowed] = max(taken, problems.get((what, allowed), 0))
 
 
-def check_rooms(build, heaps, for_route):
+def check_rooms(build, heaps):
+    for_route = for_optimized_route if build == "optimized" else for_other_route
     for room, heap in zip(ROOMS, heaps, strict=True):
         check(f"{build}, room for {room}", heap - heaps[0], for_room + for_route * room)
 
 
 [for_value] = figures("Up to # of that is in the value itself")
-for_room, for_route = figures("Room for routes takes another #, and # for each")
+for_room, for_optimized_route = figures("Room for routes takes another #, and # for each")
+[for_other_route] = figures("In a development build or a test, allow # for each")
 
 rng = random.Random(1)
 layouts = every_regular() + [irregular(rng) for _ in range(2000)]
@@ -107,12 +110,12 @@ for_row = {row: figures(f"| {row} | # |") for row in {row for row, _ in layouts}
 for build, flags in [("optimized", []), ("development", ["--dev"])]:
     lines = [f"{room} r 4 4 8 2" for room in ROOMS] + [f"0 {layout}" for _, layout in layouts]
     measured = measure(lines, flags)
-    check_rooms(build, [heap for _, heap in measured[:len(ROOMS)]], for_route)
+    check_rooms(build, [heap for _, heap in measured[:len(ROOMS)]])
     for (row, _), (value, heap) in zip(layouts, measured[len(ROOMS):], strict=True):
         check(f"{build}, the value itself", value, for_value)
         check(f"{build}, {row}", value + heap, for_row[row][0])
 
-check_rooms("test", [heap_in_a_test(room) for room in ROOMS], for_route)
+check_rooms("test", [heap_in_a_test(room) for room in ROOMS])
 
 if problems:
     sys.exit("\n".join(
