@@ -165,11 +165,11 @@ core 1, and core 1 has a route that may also use core 2. Neither is misplaced, s
 A Layout and the Machine that's built from it take at most this much between them, even while
 they're being built. A KB is 1,000 bytes. Add whatever your allocator spends on each block.
 
-| Machine | Memory |
-|-|-|
-| Cores numbered below 16 | 7 KB |
-| Up to 16 caches and 16 memory groups | 36 KB |
-| Any other | 56 KB |
+| Machine | Memory | If your heap never reuses what's freed |
+|-|-|-|
+| Cores numbered below 16 | 7 KB | 10 KB |
+| Up to 16 caches and 16 memory groups | 36 KB | 63 KB |
+| Any other | 56 KB | 124 KB |
 
 Up to 2 KB of that is in the value itself, and the rest is allocated as they're built. After that
 only `"{set}"`, error messages and copies use the heap. `Machine.new` copies the layout if you go on

@@ -3,7 +3,8 @@
 //
 // Each line of input is a room for routes, and then r and Layout.regular's four counts, or else n
 // and Layout.new's three lists. A list is its size, and then four words for each set. Each line of
-// output is the size of the Machine itself, and the most heap that was held at once.
+// output is the size of the Machine itself, the most heap that was held at once, and all that was
+// asked for.
 
 #include "heap.h"
 #include <inttypes.h>
@@ -13,12 +14,13 @@
 
 typedef union { size_t size; max_align_t alignment; } Header;
 
-static size_t held, most_held;
+static size_t held, most_held, asked_for;
 
 static void *allocate(size_t size) {
   Header *header = calloc(1, sizeof(Header) + size);
   if (!header) abort();
   header->size = size;
+  asked_for += size;
   held += size;
   if (held > most_held) most_held = held;
   return header + 1;
@@ -74,9 +76,9 @@ int main(void) {
   char kind;
   while (scanf("%ld %c", &room, &kind) == 2) {
     heap_Machine machine;
-    most_held = 0;
+    most_held = asked_for = 0;
     (kind == 'r' ? build_regular : build_listed)(room, &machine);
-    printf("%zu %zu\n", sizeof machine, most_held);
+    printf("%zu %zu %zu\n", sizeof machine, most_held, asked_for);
     heap_drop_Machine(&machine);
   }
 }

@@ -105,15 +105,17 @@ for_room, for_optimized_route = figures("Room for routes takes another #, and # 
 
 rng = random.Random(1)
 layouts = every_regular() + [irregular(rng) for _ in range(2000)]
-for_row = {row: figures(f"| {row} | # |") for row in {row for row, _ in layouts}}
+for_row = {row: figures(f"| {row} | # | # |") for row in {row for row, _ in layouts}}
 
 for build, flags in [("optimized", []), ("development", ["--dev"])]:
     lines = [f"{room} r 4 4 8 2" for room in ROOMS] + [f"0 {layout}" for _, layout in layouts]
     measured = measure(lines, flags)
-    check_rooms(build, [heap for _, heap in measured[:len(ROOMS)]])
-    for (row, _), (value, heap) in zip(layouts, measured[len(ROOMS):], strict=True):
+    check_rooms(build, [asked_for for _, _, asked_for in measured[:len(ROOMS)]])
+    check_rooms(build, [held for _, held, _ in measured[:len(ROOMS)]])
+    for (row, _), (value, held, asked_for) in zip(layouts, measured[len(ROOMS):], strict=True):
         check(f"{build}, the value itself", value, for_value)
-        check(f"{build}, {row}", value + heap, for_row[row][0])
+        check(f"{build}, {row}", value + held, for_row[row][0])
+        check(f"{build}, {row}, with nothing reused", value + asked_for, for_row[row][1])
 
 check_rooms("test", [heap_in_a_test(room) for room in ROOMS])
 
