@@ -68,6 +68,10 @@ test "a bad list is refused, with the place of its fault" {
   expect CoreSet.parse("0-3,9-8") fails :backwards_range(4)
 }
 
+test "a hex mask isn't read as a list" {
+  expect CoreSet.parse("00000000,00000030") fails _
+}
+
 test "a fault's place is its number, and not the whitespace before it" {
   expect CoreSet.parse("0, 256") fails :core_too_high(3)
   expect CoreSet.parse("1 -   300") fails :core_too_high(6)
