@@ -72,6 +72,12 @@ test "a hex mask isn't read as a list" {
   expect CoreSet.parse("00000000,00000030") fails _
 }
 
+test "no mask of a single core is read as a list" {
+  core = each(0..max_cores)
+  groups = List.filled_by(8, group => if core / 32 == 7 - group { 1 << (core % 32) } else { 0 })
+  expect CoreSet.parse(groups.map(bits => bits.hex(8)).join(",")) fails _
+}
+
 test "a fault's place is its number, and not the whitespace before it" {
   expect CoreSet.parse("0, 256") fails :core_too_high(3)
   expect CoreSet.parse("1 -   300") fails :core_too_high(6)

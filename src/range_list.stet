@@ -15,8 +15,11 @@ pub ParseError is Shown {
   }
 }
 
-// The format, as the claims below use it. A field that isn't a number counts as -1.
-spec fn number_in(field: [u8]) -> Int { field.trim().parse_digits(10) else -1 }
+// The format, as the claims below use it. A field that isn't a number of one to three digits counts
+// as -1.
+spec fn number_in(field: [u8]) -> Int {
+  if field.trim().size > 3 { -1 } else { field.trim().parse_digits(10) else -1 }
+}
 
 spec fn low_end(item: [u8]) -> Int { number_in(item.cut('-').0) }
 
