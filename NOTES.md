@@ -20,6 +20,7 @@ None.
 10. Balancing always ends, and unless my limit stopped it, leaves no route misplaced.
 11. Once a machine is built, nothing that's done with its routes allocates.
 12. A layout and a machine take no more memory than README.md tells me to allow.
+13. A list with a number of more than three digits is refused.
 
 ## Other rules
 - Every set has four 64-bit words, however small the machine, so cores are numbered 0 to 255.
@@ -60,6 +61,9 @@ None.
   needn't have a sibling, core numbers may have gaps, and a cache may span memory groups.
 - A range list may have overlaps, any order, leading zeros, and whitespace around its numbers. A
   blank list is the empty set. An empty item, a backwards range or a core above 255 is refused.
+- A number of more than three digits, counting leading zeros, is refused as above 255 if it is, and
+  otherwise for having too many digits. A range's numbers are checked before its direction, so
+  `9-0003` has too many digits at byte 2.
 - A parse error gives the byte, counted from 0, where the first wrong number or range starts, after
   any whitespace. If a number is missing, it gives the comma, dash or end that came instead.
 - A set prints in ascending order, with each run of two or more cores as a range. The empty set

@@ -56,6 +56,10 @@ unless you say otherwise.
   `complement`, `prefer`, `first`, `first_around`, and `cores` for a loop. Print it with `"{set}"`,
   or with `write`, which needs no heap.
 
+**`parse` reads range lists such as `0-3,8`, and doesn't read hex masks.** A number has at most three
+digits, counting leading zeros, so a mask such as `00000000,00000030` is refused. But a short one
+such as `30` can't be told from a list, and gives core 30.
+
 A Machine has no lock of its own, so guard it as you would your run queues. Check a core's number
 from outside with `Core.of(n)`, since one that isn't from 0 to 255 panics.
 
@@ -259,9 +263,10 @@ These hold of the calls that you make, for every layout and every set.
   few for that. The answer is none exactly when the set would be empty. Its new cores are those that
   the lost ones would get by taking turns, lowest first, to choose the nearest spare one.
 - **Text.** `parse` accepts exactly a blank list, or cores and upward ranges from 0 to 255 with
-  commas between them, such as `0-3, 8`. It returns the cores that the list names. `"{set}"` and
-  `write` print the same text, and it parses back to the same bits. The proof for `write` is in
-  proved.stet, for a closure that adds each character to a list.
+  commas between them, such as `0-3, 8`, in which no number has more than three digits. It returns
+  the cores that the list names. `"{set}"` and `write` print the same text, and it parses back to
+  the same bits. The proof for `write` is in proved.stet, for a closure that adds each character to
+  a list.
 - **Layouts.** `Layout.new` accepts your lists exactly when there's a core, each is in one cache,
   one memory group and at most one set of siblings, and siblings share their cache and memory group.
   Each core then has the siblings, cache and memory group that you listed for it.

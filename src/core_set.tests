@@ -56,7 +56,9 @@ test "every core is found alone, from every start" {
 
 expect CoreSet.parse("0-3,8,10-11") == CoreSet.of([0, 1, 2, 3, 8, 10, 11])
 expect CoreSet.parse("9, 2 - 4 ,3-3,007\n") == CoreSet.of([2, 3, 4, 7, 9])
-expect CoreSet.parse("0009,064-0065") == CoreSet.of([9, 64, 65])
+expect CoreSet.parse("009, 064-065") == CoreSet.of([9, 64, 65])
+expect CoreSet.parse("007,010-012") == CoreSet.of([7, 10, 11, 12])
+expect CoreSet.parse("30") == CoreSet.only(30)
 expect CoreSet.parse("1,3-4\n") == CoreSet.of([1, 3, 4])
 expect CoreSet.parse("0-255") == CoreSet.all()
 expect CoreSet.parse("").is_empty() and CoreSet.parse(" \n").is_empty()
@@ -69,7 +71,24 @@ test "a bad list is refused, with the place of its fault" {
 }
 
 test "a hex mask isn't read as a list" {
-  expect CoreSet.parse("00000000,00000030") fails _
+  expect CoreSet.parse("00000000,00000030") fails :too_many_digits(0)
+  expect CoreSet.parse("00000000,00000300") fails :too_many_digits(0)
+  expect CoreSet.parse("00000300") fails :core_too_high(0)
+  expect CoreSet.parse("0000000f") fails :not_a_number(0)
+}
+
+test "a number has at most three digits, counting leading zeros" {
+  expect CoreSet.parse(each("0007", "0000", "0255", "0009,064-0065")) fails :too_many_digits(0)
+  expect CoreSet.parse("1, 2-0003") fails :too_many_digits(5)
+  expect CoreSet.parse(each("1000", "0256")) fails :core_too_high(0)
+  expect "{ParseError.too_many_digits(5)}" == "the number at byte 5 has too many digits"
+}
+
+test "a long number is only reported if nothing before it is wrong" {
+  expect CoreSet.parse("300-0007") fails :core_too_high(0)
+  expect CoreSet.parse("9-8,0007") fails :backwards_range(0)
+  expect CoreSet.parse("0007-300,x") fails :too_many_digits(0)
+  expect CoreSet.parse("9-0003") fails :too_many_digits(2)
 }
 
 test "no mask of a single core is read as a list" {
@@ -100,6 +119,7 @@ test "an error points at the fault that was planted" (items: List<(u8, Core)>, g
 
   for before in [before_item, "{before_item}17{dash}"] {
     expect error_in("{before}256 ,1") == :core_too_high(before.size)
+    expect error_in("{before}0099 ,1") == :too_many_digits(before.size)
     for field in ["x", "2x ", "2 3", ""] {
       expect error_in("{before}{field},1") == :not_a_number(before.size)
     }

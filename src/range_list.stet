@@ -3,7 +3,14 @@
 part of core_set
 
 // Each case holds the position, in bytes, of the number or range that's wrong.
-pub type ParseError = not_a_number(Int) | core_too_high(Int) | backwards_range(Int)
+pub type ParseError =
+  | not_a_number(Int)
+  | core_too_high(Int)
+  | backwards_range(Int)
+  | too_many_digits(Int)
+
+// This counts leading zeros, so that a hex mask such as 00000000,00000030 isn't taken for a list.
+const max_digits = 3
 
 pub ParseError is Shown {
   fn text(self) -> Text {
@@ -11,6 +18,7 @@ pub ParseError is Shown {
       :not_a_number(at) => "expected a core's number at byte {at}"
       :core_too_high(at) => "the core at byte {at} is above {max_cores - 1}"
       :backwards_range(at) => "the range at byte {at} ends before it starts"
+      :too_many_digits(at) => "the number at byte {at} has too many digits"
     }
   }
 }
@@ -38,7 +46,7 @@ pub spec fn names(list: [u8], core: Int) -> Bool {
 }
 
 // Reads cores and ranges that are separated by commas. They may overlap, come in any order and have
-// whitespace around them. A blank list is the empty set.
+// whitespace around them. A number has at most three digits. A blank list is the empty set.
 pub fn CoreSet.parse(list: [u8]) -> CoreSet fails ParseError {
   claim never allocates
   claim never panics
@@ -92,7 +100,7 @@ inline fn read_core(list: [u8], edit at: Size) -> Core? {
 
   var number = try digit_at(list, at)
   at += 1
-  for _ in 0..2 {
+  for _ in 1..max_digits {
     number = 10 * number + (digit_at(list, at) else break)
     at += 1
   }
@@ -151,7 +159,9 @@ fn parse_core(field: [u8], at: Int) -> Core {
     fail ParseError.not_a_number(at)
   }
 
-  digits.parse_digits_max(10, max_cores - 1) else fail ParseError.core_too_high(at)
+  core = digits.parse_digits_max(10, max_cores - 1) else fail ParseError.core_too_high(at)
+  if digits.size > max_digits { fail ParseError.too_many_digits(at) }
+  core
 }
 
 // What's printed for one core: its number if it starts or ends a run, and then a dash or a comma.

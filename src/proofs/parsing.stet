@@ -3,7 +3,7 @@
 part of core_set
 
 spec fn spells(digits: [u8], number: Int) -> Bool {
-  digits.size > 0
+  0 < digits.size <= max_digits
     and (every byte in digits { '0' <= byte <= '9' })
     and value_of_digits(digits, 10) == number
 }
