@@ -248,6 +248,37 @@ test "balancing goes round again, since a move can leave a lower route misplaced
   expect fetch_all(edit machine) == [(0, 0, 1), (2, 1, 2)]
 }
 
+// Routes 0 to 3 are on core 2, and the other two cores are back. Once route 2 has followed route 1
+// to core 0, route 1 is misplaced again.
+fn crowded_last_core() -> Machine {
+  var machine = Machine.new(Layout.regular(1, 1, 3, 1), route_room: 8)
+  machine.take_offline(set("0-1"))
+  for number, cores in ["2", "0-2", "0,2", "0-2"] { _ = machine.add_route(number, set(cores)) }
+  machine.bring_online(set("0-1"))
+  machine
+}
+
+// Balances with a limit of 1, and fetches the changes.
+fn step(edit machine: Machine) -> List<(Int, Core?, Core?)> {
+  moves = machine.balance_routes(limit: 1)
+  changes = fetch_all(edit machine)
+  expect moves == changes.size
+  changes
+}
+
+test "each step of balancing goes on from the last route that was moved" {
+  var machine = crowded_last_core()
+  expect step(edit machine) == [(1, 2, 0)]
+  expect step(edit machine) == [(2, 2, 0)]
+  expect step(edit machine) == [(3, 2, 1)]
+  expect step(edit machine).is_empty()
+  expect counts(machine) == [2, 1, 1]
+
+  var at_once = crowded_last_core()
+  expect at_once.balance_routes() == 3
+  expect fetch_all(edit at_once) == [(1, 2, 0), (2, 2, 0), (3, 2, 1)]
+}
+
 test "1,024 routes on 256 cores are even again after a memory group has been away" {
   var machine = Machine.new(Layout.regular(4, 4, 8, 2), route_room: 1024)
   _ = add_routes(edit machine, 1024)
