@@ -5,7 +5,12 @@ import ./plain { Plain }
 
 pub data PlainRoute { allowed: List<Core>, place: Core?, told: Core? }
 
-pub data PlainRoutes { machine: Plain, routes: List<PlainRoute?>, unnamed: List<Core> = [] }
+pub data PlainRoutes {
+  machine: Plain,
+  routes: List<PlainRoute?>,
+  unnamed: List<Core> = [],
+  stopped_after: Int? = none,  // The last route moved, if balancing then stopped at its limit.
+}
 
 // The core of every interrupt, named or not.
 pub fn PlainRoutes.assigned(self) -> List<Core> {
@@ -108,14 +113,14 @@ fn PlainRoutes.is_misplaced(self, route: PlainRoute) -> Bool {
 
 pub fn PlainRoutes.balance(edit self, limit: Int?) -> Int {
   var moves = 0
-  while limit != moves and not @numbers_where(route => @is_misplaced(route)).is_empty() {
-    for number in 0..@routes.size {
-      if limit != moves and @get(number) is some(route) and @is_misplaced(route) {
-        @take_off(number)
-        @place(number)
-        moves += 1
-      }
-    }
+  while limit != moves {
+    misplaced = @numbers_where(route => @is_misplaced(route))
+    above = misplaced.filter(number => @stopped_after is some(last) and number > last)
+    @stopped_after = above.first() else misplaced.first()
+    number = @stopped_after else break
+    @take_off(number)
+    @place(number)
+    moves += 1
   }
 
   moves

@@ -388,3 +388,40 @@ test "routes go where a plain model sends them, whatever calls are made" (seed: 
   for change in fetch_all(edit machine) { expect model.fetch() == change }
   expect model.fetch() is none
 }
+
+const crowded_room = 24
+
+// Its routes have gaps and overlapping sets, and were added while most of its cores were offline.
+fn any_crowded_machine(edit rng: random.Rng) -> Machine {
+  plain = Plain.generate(edit rng)
+  var machine = Machine.new(plain.layout(), route_room: crowded_room)
+  pool = plain.online.first_items(2 + rng.below(8))
+  machine.take_offline(CoreSet.of(pool[1..]))
+  for number in 0..crowded_room {
+    if rng.below(4) == 0 { continue }
+    var allowed = CoreSet.only(pool[0])
+    for _ in 0..rng.below(4) { allowed.add(pool[rng.below(pool.size)]) }
+    _ = machine.add_route(number, allowed)
+  }
+
+  machine.bring_online(CoreSet.of(pool))
+  machine
+}
+
+test "steps of any size make the same moves as one call, in the same order" (seed: u32) {
+  set_time_limit(120s)
+  var rng = random.new(seed)
+  start = any_crowded_machine(edit rng)
+  var stepped = copy start, moves = 0
+  loop {
+    limit = rng.below(4)
+    made = stepped.balance_routes(limit)
+    moves += made
+
+    // This is one call, cut short after as many moves, or run to its end if the steps have ended.
+    var at_once = copy start
+    expect at_once.balance_routes(if made < limit { Int.max_value() } else { moves }) == moves
+    expect places(stepped, crowded_room) == places(at_once, crowded_room)
+    if made < limit { break }
+  }
+}

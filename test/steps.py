@@ -2,29 +2,57 @@
 # Checks that balancing in steps does about as much work in all as one call without a limit, as
 # `stet eval --cost` counts it. The count is the same on every run, however busy the host is.
 
+import itertools
 import json
 import subprocess
 import sys
 
+ROUTES = 300
 
-# Returns the work of building a machine with all its routes on core 0, and then doing this.
-def work(routes, then):
+# These take both ways of counting interrupts.
+LAYOUTS = ["Layout.regular(2, 2, 2, 2)", "Layout.regular(4, 4, 8, 2)"]
+
+# How far apart the routes' numbers are.
+GAPS = ["1", "20"]
+
+# Every route starts on core 0.
+SETS = [
+    "CoreSet.all()",
+    "CoreSet.range(0, number % 16)",                         # These take several passes.
+    f"CoreSet.range(0, 255 * Int(number >= {ROUTES // 2}))",  # Only the higher half can move.
+    f"CoreSet.range(0, 255 * Int(number < {ROUTES // 2}))",   # Only the lower half can.
+]
+
+LIMITS = [1, 2, 7]
+
+
+# Returns the work of building each machine and then doing this.
+def work_by_case(allowed, then):
     line = "; ".join([
-        f"var machine = Machine.new(Layout.regular(4, 4, 8, 2), {routes})",
+        f"layout = each({', '.join(LAYOUTS)})",
+        f"gap = each({', '.join(GAPS)})",
+        f"var machine = Machine.new(layout, gap * {ROUTES})",
         "machine.take_offline(CoreSet.range(1, 255))",
-        f"for number in 0..{routes} {{ _ = machine.add_route(number) }}",
-        "machine.bring_online(CoreSet.all())",
+        f"for number in 0..{ROUTES} {{ _ = machine.add_route(gap * number, {allowed}) }}",
+        "machine.bring_online(machine.layout.cores)",
         then,
     ])
     command = ["stet", "eval", "coresets.stet", "--cost", "--json", line]
     [report] = json.loads(subprocess.check_output(command))["lines"]
-    [run] = report["cases"]
-    assert run["ending"] == "finished", report
-    return run["work"]
+    assert all(run["ending"] == "finished" for run in report["cases"]), report
+    return {tuple(run["choices"]): run["work"] for run in report["cases"]}
 
 
-setup = work(300, "_ = machine.online")
-at_once = work(300, "_ = machine.balance_routes()") - setup
-in_steps = work(300, "while machine.balance_routes(1) == 1 {}") - setup
-if in_steps > 1.1 * at_once:
-    sys.exit(f"steps do {in_steps} units of work, and one call does {at_once}")
+problems = []
+for allowed in SETS:
+    setup = work_by_case(allowed, "_ = machine.online")
+    at_once = work_by_case(allowed, "_ = machine.balance_routes()")
+    for limit in LIMITS:
+        steps = work_by_case(allowed, f"while machine.balance_routes({limit}) == {limit} {{}}")
+        for case in itertools.product(LAYOUTS, GAPS):
+            ratio = (steps[case] - setup[case]) / (at_once[case] - setup[case])
+            if ratio > 1.1:
+                problems.append(f"steps of {limit} do {ratio:.1f} times the work: {case}, {allowed}")
+
+if problems:
+    sys.exit("\n".join(problems))
