@@ -21,6 +21,8 @@ None.
 11. Once a machine is built, nothing that's done with its routes allocates.
 12. A layout and a machine take no more memory than README.md tells me to allow.
 13. A list with a number of more than three digits is refused.
+14. With nothing else changed in between, balancing in steps makes the same moves, in the same
+    order, as one call without a limit, and looks at about as many routes in all.
 
 ## Other rules
 - Every set has four 64-bit words, however small the machine, so cores are numbered 0 to 255.
@@ -44,8 +46,8 @@ None.
 - Taking cores offline takes all their routes off, and then places those, lowest number first.
   Bringing cores online places the waiting routes, lowest number first. No other route moves.
 - A route is misplaced if, with it taken off, an allowed, online core would be strictly quieter than
-  its own, by the four counts that assigning compares. Each call to balance starts from the lowest
-  number, places again each route that's misplaced when reached, and repeats until none is or it has
+  its own, by the four counts that assigning compares. Balancing goes up through the numbers,
+  wrapping round, and places again each route that's misplaced when reached, until none is or it has
   made as many moves as its limit. A route that moves twice counts as two moves.
 - A fetch gives the lowest-numbered route whose place isn't what the kernel was last told, by adding
   it or by a fetch. So a route that moved and came back isn't reported, and nor is a removed one.

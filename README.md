@@ -56,9 +56,9 @@ unless you say otherwise.
   `complement`, `prefer`, `first`, `first_around`, and `cores` for a loop. Print it with `"{set}"`,
   or with `write`, which needs no heap.
 
-**`parse` reads range lists such as `0-3,8`, and doesn't read hex masks.** A number has at most three
-digits, counting leading zeros, so a mask such as `00000000,00000030` is refused. But a short one
-such as `30` can't be told from a list, and gives core 30.
+**`parse` reads range lists such as `0-3,8`, and doesn't read hex masks.** A number has at most
+three digits, counting leading zeros, so a mask such as `00000000,00000030` is refused. But a short
+one such as `30` can't be told from a list, and gives core 30.
 
 A Machine has no lock of its own, so guard it as you would your run queues. Check a core's number
 from outside with `Core.of(n)`, since one that isn't from 0 to 255 panics.
@@ -165,6 +165,17 @@ can stop short of the most even spread. Say that core 0 has two routes, of which
 core 1, and core 1 has a route that may also use core 2. Neither is misplaced, so the counts stay at
 2, 1, 0, though moving both would give 1, 1, 1.
 
+To release your lock as you balance, give a limit, and call again until it makes fewer moves than
+that. **A limit bounds the moves, not the time,** since one call may still look at every route.
+- After a call that made as many moves as its limit, the next starts just above the last route
+  moved, whether or not that route still exists, and wraps round from the highest number to 0.
+- The first call starts from 0, and so does one after a call that made fewer moves than its limit,
+  or had none.
+- A limit of 0 changes nothing, and no other kind of call changes where balancing starts.
+
+So if nothing else changes in between, the steps make the same moves as one call without a limit, in
+the same order, and take about as long in all.
+
 ## Memory
 A Layout and the Machine that's built from it take at most this much between them, even while
 they're being built. A KB is 1,000 bytes. Add whatever your allocator spends on each block.
@@ -213,9 +224,9 @@ bench/load.stet plays a busy kernel: a million wake-ups, among which interrupts 
 offline and sets are remapped and printed. That takes about 17 ms on 256 cores, and 8 ms on 16.
 
 Hotplug goes through the room for routes, unless there are no routes, so give no more room than you
-need. Fetching every change goes through it once at most. Balancing goes through it until a pass
-makes no move. These times are for 1,000 routes that may go anywhere on the same 256 cores, and are
-the best from `stet build bench/routes.stet -o tmp/routes && tmp/routes`.
+need. Fetching every change goes through it once at most. Balancing goes round it until it has been
+all the way round without a move. These times are for 1,000 routes that may go anywhere on the same
+256 cores, and are the best from `stet build bench/routes.stet -o tmp/routes && tmp/routes`.
 
 | With 1,000 routes | Time |
 |-|-|
@@ -225,12 +236,14 @@ the best from `stet build bench/routes.stet -o tmp/routes && tmp/routes`.
 | Taking one core offline, or 64 | 3 µs, or 32 µs |
 | Fetching all of those changes | 1 to 2 µs |
 | Bringing the cores back | 1 µs |
-| Balancing after that | 250 µs |
-| Balancing with nothing to move | 120 µs |
+| Balancing after that | 115 µs, or 145 µs |
+| Balancing with nothing to move | 110 µs |
+| Balancing when they're all on one core, in one call | 280 µs |
+| The same in steps of one move, in all | 285 µs |
 
 Narrow sets that overlap take more passes. With each route allowed on two neighboring cores, we've
-seen balancing take 1 ms for 1,000 routes, and 6 s for 100,000. A limit on its moves also limits its
-passes.
+seen balancing take 1 ms for 1,000 routes, and 6 s for 100,000. A call goes round at most once for
+each move that its limit allows.
 
 ## What's proved
 These hold of the calls that you make, for every layout and every set.
@@ -256,8 +269,12 @@ These hold of the calls that you make, for every layout and every set.
 - **Changes.** A fetch gives the lowest-numbered route that isn't where you were last told, with
   both places. When it gives none, every route is where you were told.
 - **Balancing.** It always ends, and never reports more moves than its limit. If it reports fewer,
-  no route is misplaced. If none was misplaced to begin with, no route moves. That it makes just as
-  many moves as it reports, and so keeps to the limit, is only tested.
+  no route is misplaced. If none was misplaced to begin with, no route moves. With a limit of 1,
+  it moves just the first misplaced route from where it starts, and the next call starts just above
+  that one. The first call starts from 0, and so does one after a call that reported fewer moves
+  than its limit. A limit of 0 changes nothing, and no other call changes where balancing starts.
+  With a higher limit, it's only tested that it makes as many moves as it reports, and where the
+  next call starts if it reaches that limit.
 - **Remapping.** A remapped set has only allowed, online cores, and keeps all of those that it had.
   It has as many of this machine's cores as before, or every allowed, online core if there are too
   few for that. The answer is none exactly when the set would be empty. Its new cores are those that
@@ -289,8 +306,10 @@ never allocate.
   there's one route or none.
 - The figures for the heap and the value under [Memory](#memory). test/memory.py reads them from
   this page, and checks them on every regular layout and 2,000 others.
-- Which core a route gets when it's placed again, and the order in which hotplug and balancing take
-  the routes.
+- Which core a route gets when it's placed again, and the order in which the routes are taken by
+  hotplug, or by a call to balance that makes several moves.
+- That balancing in steps makes the same moves as one call. test/steps.py checks that it does at
+  most a tenth more work.
 - That each level of a regular machine stays within one interrupt of even, over a long run of
   interrupts that may go anywhere and aren't released. The proof is about where each one goes.
 - That `IdleCores` keeps the wholly idle physical cores. The demo has a copy of it, which is tested.

@@ -34,6 +34,14 @@ fn main() {
       fetch_all(edit machine)
     }
 
+    for (name, limit) in [("at once", Int.max_value()), ("in steps of one", 1)] {
+      machine.take_offline(core.complement())
+      machine.bring_online(machine.layout.cores)
+      best.time("balance from one core, {name}", () => {
+        while machine.balance_routes(limit) == limit {}
+      })
+    }
+
     best.time("change them all, to one memory group", () => {
       for number in 0..route_count { machine.change_route(number, group) }
     })

@@ -27,9 +27,22 @@ pub spec fn Machine.is_misplaced(self, number: Int) -> Bool {
   }
 }
 
-// Goes through the routes from the lowest number, and places again each one that's misplaced, until
-// none is or it has made limit moves. It returns the number of moves. It never tries a chain of
-// moves, in which one route makes way for another.
+// Balancing reaches the numbers in this order: up from where it starts, and then round from 0.
+spec fn Machine.turn_of(self, number: Int) -> Int {
+  if number < @balance_start { number + @route_room() } else { number }
+}
+
+// Whether this is the first misplaced route in that order.
+spec fn Machine.is_next_misplaced(self, number: Int) -> Bool {
+  @is_misplaced(number) and every other in 0..@route_room() {
+    if @turn_of(other) < @turn_of(number) { not @is_misplaced(other) }
+  }
+}
+
+// Goes round the routes, and places again each one that's misplaced, until none is or it has made
+// limit moves. It returns the number of moves. It starts from the lowest number, unless the last
+// call stopped at its limit, and then it goes on from there. It never tries a chain of moves, in
+// which one route makes way for another.
 pub simd fn Machine.balance_routes(edit self, limit: MoveLimit = Int.max_value()) -> Int {
   claim never allocates
   claim never panics except [Tally.increment]
@@ -50,33 +63,61 @@ pub simd fn Machine.balance_routes(edit self, limit: MoveLimit = Int.max_value()
     every number: Int { @route(number) == (old self).route(number) }
   }
 
-  if @routes.is_empty() { return 0 }
+  // A step of one moves just the next misplaced route, and the step after it starts above that.
+  claim if limit == 1 and result == 1 { @is_step_from(old self, @balance_start - 1) }
+  claim if result < limit { @balance_start == 0 }
+  claim if limit == 0 { identical(self, old self) }
 
   var moves = 0
-  loop {
+  while moves < limit {
+    // Every move evens the counts, so balancing ends without the help of a limit.
     decreases (@unevenness().0, @unevenness().1, @unevenness().2, @unevenness().3)
     invariant 0 <= moves <= limit and @is_rebalanced_from(old self, moves)
+    invariant if limit == 0 { identical(self, old self) }
+    invariant if moves == 0 { @balance_start == old @balance_start }
+    invariant if moves == 1 { @is_step_from(old self, @balance_start - 1) }
 
-    earlier_moves = moves
-    spec earlier = self
-    for number in 0..@routes.room() {
-      // Only places change, within the limit.
-      invariant earlier_moves <= moves <= limit and @is_rebalanced_from(old self, moves)
+    if not @move_next_misplaced() { break }
+    moves += 1
+  }
 
-      // A pass that moves nothing finds nothing misplaced, and any other evens the counts.
-      invariant if moves == earlier_moves {
-        @unevenness() == earlier.unevenness()
-          and every done in 0..number { not @is_misplaced(done) }
-      } else {
-        @unevenness() < earlier.unevenness()
-      }
+  moves
+}
 
-      if moves == limit { return moves }
-      if @move_if_misplaced(number) { moves += 1 }
+// Whether this route was the next that was misplaced, and no other has moved.
+spec fn Machine.is_step_from(self, before: Machine, number: Int) -> Bool {
+  before.is_next_misplaced(number)
+    and every other: Int { (@route(other) != before.route(other)) == (other == number) }
+}
+
+// Moves the next misplaced route, and leaves balancing to start just above it. If there's none, it
+// returns false, and balancing will start from the lowest number.
+inline fn Machine.move_next_misplaced(edit self) -> Bool {
+  claim @is_rebalanced_from(old self, Int(result))
+  claim if result {
+    @is_step_from(old self, @balance_start - 1) and @unevenness() < (old self).unevenness()
+  } else {
+    @balance_start == 0 and every number: Int { not @is_misplaced(number) }
+  }
+
+  start = replace(edit @balance_start, 0)
+  if @routes.is_empty() { return false }
+
+  room = @routes.room()
+  for turn in start..start + room {
+    invariant @is_rebalanced_from(old self, 0) and @unevenness() == (old self).unevenness()
+    invariant @balance_start == 0 and every done in 0..room {
+      if (old self).turn_of(done) < turn { not @is_misplaced(done) }
     }
 
-    if moves == earlier_moves { return moves }
+    number = if turn < room { turn } else { turn - room }
+    if @move_if_misplaced(number) {
+      @balance_start = number + 1
+      return true
+    }
   }
+
+  false
 }
 
 // The route is taken off, and goes back to its own core unless another is strictly quieter. It
@@ -85,6 +126,10 @@ inline fn Machine.move_if_misplaced(edit self, number: Int) -> Bool {
   claim @online == old @online
   claim result == (old self).is_misplaced(number)
   claim every other: Int { @route(other)?.allowed == (old self).route(other)?.allowed }
+  claim every other: Int {
+    (@route(other) != (old self).route(other)) == (result and other == number)
+  }
+
   claim if result {
     @unevenness() < (old self).unevenness()
   } else {

@@ -18,6 +18,7 @@ pub type Machine {
   are_groups_in_reach: Bool,    // Whether every core beyond a window is remote.
   interrupts: InterruptCounts,  // These count both routes and unnamed interrupts.
   routes: RouteTable,
+  balance_start: Size,  // The number that balancing will look at first.
 }
   claim @layout.cores.has_all(@online)
   claim every method { identical(@layout, old @layout) }
@@ -41,6 +42,11 @@ pub type Machine {
     every number: Int { @told(number) == (old self).told(number) }
   }
   claim every method { @route_room() == (old self).route_room() }
+  // Only balancing changes where balancing starts.
+  claim @balance_start <= @routes.room()
+  claim every method except [balance_routes, move_next_misplaced] {
+    @balance_start == old @balance_start
+  }
 
 pub data NoSuchCore { core: Core }
 
@@ -53,6 +59,7 @@ pub fn Machine.new(take layout: Layout, route_room: Size = 0) -> Machine {
   claim identical(result.layout, old layout) and result.online == result.layout.cores
   claim every core in 0..max_cores { result.interrupts_on(core) == 0 }
   claim result.route_room() == route_room and every number: Int { result.route(number) is none }
+  claim result.balance_start == 0
 
   online = layout.cores
   orders = lanes.search_orders(layout)
@@ -68,7 +75,16 @@ pub fn Machine.new(take layout: Layout, route_room: Size = 0) -> Machine {
 
   interrupts = InterruptCounts.new(layout)
   routes = RouteTable.new(route_room)
-  Machine { layout, online, orders, windows, are_groups_in_reach, interrupts, routes }
+  Machine {
+    layout,
+    online,
+    orders,
+    windows,
+    are_groups_in_reach,
+    interrupts,
+    routes,
+    balance_start: 0,
+  }
 }
 
 // The number after the highest core.

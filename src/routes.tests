@@ -279,6 +279,77 @@ test "each step of balancing goes on from the last route that was moved" {
   expect fetch_all(edit at_once) == [(1, 2, 0), (2, 2, 0), (3, 2, 1)]
 }
 
+test "a limit of 0 doesn't change where balancing starts" {
+  var machine = crowded_last_core()
+  for _ in 0..2 { _ = step(edit machine) }
+  expect machine.balance_routes(limit: 0) == 0
+  expect fetch(edit machine) is none
+  expect step(edit machine) == [(3, 2, 1)]
+}
+
+test "balancing wraps round to the routes below where it starts" {
+  var machine = crowded_last_core()
+  for _ in 0..2 { _ = step(edit machine) }
+  machine.remove_route(3)
+  expect machine.balance_routes() == 1
+  expect fetch_all(edit machine) == [(1, 0, 1)]
+  expect counts(machine) == [1, 1, 1]
+}
+
+// Sends every route to core 0, and brings core 1 back.
+fn crowd_core_0(edit machine: Machine) {
+  machine.take_offline(set("1"))
+  machine.bring_online(set("1"))
+  _ = fetch_all(edit machine)
+}
+
+fn two_crowded_cores(room: Size = 8) -> Machine {
+  var machine = Machine.new(Layout.regular(1, 1, 2, 1), route_room: room)
+  machine.take_offline(set("1"))
+  _ = add_routes(edit machine, 4)
+  machine.bring_online(set("1"))
+  machine
+}
+
+test "hotplug doesn't change where balancing starts, and a call without a limit does" {
+  var machine = two_crowded_cores()
+  expect step(edit machine) == [(0, 0, 1)]
+  crowd_core_0(edit machine)
+  expect step(edit machine) == [(1, 0, 1)]
+  expect machine.balance_routes() == 1
+  expect fetch_all(edit machine) == [(2, 0, 1)]
+  crowd_core_0(edit machine)
+  expect step(edit machine) == [(0, 0, 1)]
+}
+
+test "a step that moves the highest number is followed by one from the lowest" {
+  var machine = two_crowded_cores(room: 4)
+  for number in [0, 1, 2, 3, 0] {
+    expect step(edit machine) == [(number, 0, 1)]
+    crowd_core_0(edit machine)
+  }
+}
+
+test "a step starts above the last route moved, even if that was removed" {
+  var machine = two_crowded_cores()
+  expect machine.balance_routes(limit: 2) == 2
+  machine.remove_route(1)
+  crowd_core_0(edit machine)
+  expect step(edit machine) == [(2, 0, 1)]
+}
+
+test "with no routes left, only a call that falls short of its limit starts balancing afresh" {
+  limit = each(0, 1)
+  var machine = two_crowded_cores()
+  expect step(edit machine) == [(0, 0, 1)]
+  for number in 0..4 { machine.remove_route(number) }
+  expect machine.balance_routes(limit) == 0
+
+  _ = add_routes(edit machine, 4)
+  crowd_core_0(edit machine)
+  expect step(edit machine) == [(if limit == 0 { 1 } else { 0 }, 0, 1)]
+}
+
 test "1,024 routes on 256 cores are even again after a memory group has been away" {
   var machine = Machine.new(Layout.regular(4, 4, 8, 2), route_room: 1024)
   _ = add_routes(edit machine, 1024)

@@ -52,7 +52,7 @@ for allowed in SETS:
         for case in itertools.product(LAYOUTS, GAPS):
             ratio = (steps[case] - setup[case]) / (at_once[case] - setup[case])
             if ratio > 1.1:
-                problems.append(f"steps of {limit} do {ratio:.1f} times the work: {case}, {allowed}")
+                problems.append(f"steps of {limit} do {ratio:.1f} times as much: {case}, {allowed}")
 
 if problems:
     sys.exit("\n".join(problems))
