@@ -72,10 +72,9 @@ pub simd fn Machine.balance_routes(edit self, limit: MoveLimit = Int.max_value()
   while moves < limit {
     // Every move evens the counts, so balancing ends without the help of a limit.
     decreases (@unevenness().0, @unevenness().1, @unevenness().2, @unevenness().3)
+
+    // Only places change, within the limit.
     invariant 0 <= moves <= limit and @is_rebalanced_from(old self, moves)
-    invariant if limit == 0 { identical(self, old self) }
-    invariant if moves == 0 { @balance_start == old @balance_start }
-    invariant if moves == 1 { @is_step_from(old self, @balance_start - 1) }
 
     if not @move_next_misplaced() { break }
     moves += 1

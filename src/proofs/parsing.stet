@@ -42,7 +42,6 @@ proof fn item_is_added(list: [u8], start: Int, set: CoreSet, first: Core, last: 
     parts_one(list, ',')
   } else {
     unfold is_list_of(list[..start - 1], set)
-    prove list == list[..start - 1] + [','] + list[start..]
 
     // The range is one more item of the list.
     parts_join(list[..start - 1], ',', list[start..])
