@@ -1,3 +1,5 @@
+import ./helpers { refusal }
+
 fn listed(set: CoreSet) -> List<Core> { set.cores().list() }
 
 fn plain_list(is_in: fn(Core) -> Bool) -> List<Core> {
@@ -37,6 +39,13 @@ test "sets combine as lists do" (a: List<Core>, b: List<Core>) {
   expect left.is_empty() == a.is_empty()
 }
 
+test "preferring keeps the preferred cores, or the whole set if it has none of them" {
+  set = CoreSet.parse("1-3,70")
+  expect set.prefer(CoreSet.parse("3,70,200")) == CoreSet.parse("3,70")
+  expect set.prefer(CoreSet.only(200)) == set
+  expect CoreSet.empty().prefer(CoreSet.only(200)).is_empty()
+}
+
 test "a set counts and lists the cores that it has" (set: CoreSet) {
   cores = plain_list(core => set.has(core))
   expect listed(set) == cores and set.count() == cores.size
@@ -68,6 +77,12 @@ test "a bad list is refused, with the place of its fault" {
   expect CoreSet.parse(each("1,", "1,,2", "1-", "1--2", "1-2-3")) fails :not_a_number(2)
   expect CoreSet.parse(each("0,256", "0-256", "0,99999999999999999999")) fails :core_too_high(2)
   expect CoreSet.parse("0-3,9-8") fails :backwards_range(4)
+}
+
+test "a refused list says why" {
+  expect refusal(() => CoreSet.parse("1,x")) == "expected a core's number at byte 2"
+  expect refusal(() => CoreSet.parse("0,256")) == "the core at byte 2 is above 255"
+  expect refusal(() => CoreSet.parse("0-3,9-8")) == "the range at byte 4 ends before it starts"
 }
 
 test "a hex mask isn't read as a list" {

@@ -1,4 +1,5 @@
 import ./core_set { CoreSet, max_cores }
+import ./helpers { refusal }
 
 fn sets(lists: Str) -> List<CoreSet> { lists.words().map(list => CoreSet.parse(list)) }
 
@@ -89,4 +90,14 @@ test "a layout that contradicts itself is refused" {
   expect layout("", "0-3", "1-3") fails :no_memory_group(0)
   expect layout("1-2", "0-1 2-3", "0-3") fails :split_siblings(1)
   expect layout("1-2", "0-3", "0-1 2-3") fails :split_siblings(1)
+}
+
+test "a refused layout says why" {
+  expect refusal(() => Layout.new([], [], [])) == "the layout has no cores"
+  expect refusal(() => Layout.regular(1, 1, 257, 1)) == "the layout has more than 256 cores"
+  expect refusal(() => layout("", "0-2 2-3", "0-3")) == "core 2 is in two sets of the same list"
+  expect refusal(() => layout("", "0-2", "0-3")) == "core 3 isn't in any cache"
+  expect refusal(() => layout("", "0-3", "1-3")) == "core 0 isn't in any memory group"
+  expect refusal(() => layout("1-2", "0-1 2-3", "0-3"))
+    == "core 1's siblings don't all share its cache and memory group"
 }

@@ -294,6 +294,15 @@ test "interrupts move off an offline core, and new ones fill it when it's back" 
   expect assign(edit machine, 2) == [5, 5]
 }
 
+test "an offline core's interrupts count toward its memory group until they're released" {
+  var machine = Machine.new(Layout.regular(2, 1, 2, 1), route_room: 8)
+  expect machine.assign_interrupt(set("0")) == 0
+  machine.take_offline(set("0"))
+  expect machine.assign_interrupt() == 2
+  for core in [0, 2] { machine.release_interrupt(core) }
+  expect machine.assign_interrupt() == 1
+}
+
 test "a small machine has no interrupts on the numbers where it keeps its other counts" {
   var machine = Machine.new(Layout.regular(2, 2, each(2, 8), 2))
   _ = assign(edit machine, 100)

@@ -1,5 +1,6 @@
 import random
 import ./core_set { Core, CoreSet, max_cores }
+import ./helpers { refusal }
 import ./layout { Layout }
 import ./machine { Machine, NoInterrupt, RouteError }
 import ./plain { Plain }
@@ -9,7 +10,7 @@ import ./route_table { Route }
 fn set(list: Str) -> CoreSet { CoreSet.parse(list) }
 
 // Cores 0 to 3 share a cache and a memory group, and have no siblings.
-fn four_cores() -> Machine { Machine.new(Layout.regular(1, 1, 4, 1), route_room: 16) }
+fn four_cores(room: Size = 16) -> Machine { Machine.new(Layout.regular(1, 1, 4, 1), room) }
 
 fn counts(machine: Machine) -> List<Int> {
   machine.layout.cores.cores().map(core => machine.interrupts_on(core))
@@ -102,6 +103,16 @@ test "each refusal has a message" {
   ]
 }
 
+test "a refusal to bring a core online says why" {
+  var machine = four_cores(room: 8)
+  expect refusal(() => machine.bring_online(set("9"))) == "the machine has no core 9"
+}
+
+test "a refusal to release an interrupt says why" {
+  var machine = four_cores(room: 8)
+  expect refusal(() => machine.release_interrupt(2)) == "core 2 has no interrupt to release"
+}
+
 test "routes leave cores that go offline, and stay away when those come back" {
   var machine = four_cores()
   expect add_routes(edit machine, 8) == [0, 1, 2, 3, 0, 1, 2, 3]
@@ -114,6 +125,18 @@ test "routes leave cores that go offline, and stay away when those come back" {
   machine.bring_online(set("2-3"))
   expect fetch(edit machine) is none
   expect counts(machine) == [4, 4, 0, 0]
+}
+
+test "hotplug passes over cores that are missing or already online, and moves no other route" {
+  var machine = four_cores(room: 8)
+  expect add_routes(edit machine, 2) == [0, 1]
+  machine.take_offline(set("3,200"))
+  expect machine.online == set("0-2")
+  expect fetch(edit machine) is none
+
+  machine.bring_online(set("0-1"))
+  expect machine.online == set("0-2")
+  expect fetch(edit machine) is none
 }
 
 test "all the routes are taken off before any is placed" {
@@ -183,6 +206,27 @@ test "several moves are reported as one, and a removed route's not at all" {
   expect counts(machine) == [0, 0, 0, 1]
 }
 
+test "a number that's used again doesn't inherit the removed route's change" {
+  var machine = four_cores(room: 8)
+  expect machine.add_route(0) == 0
+  machine.take_offline(set("0"))
+  machine.remove_route(0)
+  expect machine.add_route(0, set("3")) == 3
+  expect fetch(edit machine) is none
+
+  machine.take_offline(set("3"))
+  expect fetch_all(edit machine) == [(0, 3, waiting)]
+}
+
+test "a full room's changes are fetched in order" {
+  room = each(1000, 2000)
+  var machine = Machine.new(Layout.regular(1, 1, 2, 1), route_room: room)
+  _ = add_routes(edit machine, room)
+  machine.take_offline(set("1"))
+  for number in 1..room by 2 { expect fetch(edit machine) == (number, 1, 0) }
+  expect fetch(edit machine) is none
+}
+
 test "a route that moves between fetches is reported before the higher ones" {
   var machine = four_cores()
   _ = add_routes(edit machine, 8)
@@ -246,6 +290,16 @@ test "balancing goes round again, since a move can leave a lower route misplaced
   expect machine.assign_interrupt(set("1")) == 1
   expect machine.balance_routes() == 2
   expect fetch_all(edit machine) == [(0, 0, 1), (2, 1, 2)]
+}
+
+test "a route that balancing moves twice counts as two moves, and is fetched once" {
+  var machine = Machine.new(Layout.regular(1, 1, 3, 1), route_room: 8)
+  machine.take_offline(set("0-1"))
+  for number, cores in ["2", "0-255", "0,2", "2"] { _ = machine.add_route(number, set(cores)) }
+  machine.bring_online(set("0-1"))
+  expect machine.balance_routes() == 3
+  expect fetch_all(edit machine) == [(1, 2, 1), (2, 2, 0)]
+  expect counts(machine) == [1, 1, 2]
 }
 
 // Routes 0 to 3 are on core 2, and the other two cores are back. Once route 2 has followed route 1
