@@ -4,18 +4,6 @@ part of machine
 
 pub type MoveLimit = Int where it >= 0
 
-// The counts that assigning compares for a core, with one interrupt taken off own.
-pub spec fn Machine.load_without(self, own: Core, core: Core) -> (Int, Int, Int, Int) {
-  (siblings, group, cache) =
-    (@layout.siblings_of(core), @layout.memory_group_of(core), @layout.cache_of(core))
-  (
-    @interrupts_on(core) - Int(core == own),
-    @interrupts_in(siblings) - Int(siblings.has(own)),
-    @interrupts_in(group) - Int(group.has(own)),
-    @interrupts_in(cache) - Int(cache.has(own)),
-  )
-}
-
 // Whether, with this route taken off, an allowed, online core would be quieter than its own.
 pub spec fn Machine.is_misplaced(self, number: Int) -> Bool {
   route = @route(number) else return false
@@ -23,7 +11,7 @@ pub spec fn Machine.is_misplaced(self, number: Int) -> Bool {
   any core in 0..max_cores {
     route.allowed.has(core)
       and @online.has(core)
-      and @load_without(own, core) < @load_without(own, own)
+      and @summed_load(core, less_one_on: own) < @summed_load(own, less_one_on: own)
   }
 }
 
@@ -146,14 +134,11 @@ inline fn Machine.move_if_misplaced(edit self, number: Int) -> Bool {
   place = @interrupts.assign(@layout, usable, on_a_tie: CoreSet.only(own))
   proof {
     chosen = place else own
-    loads_are_totals(off, @layout)
+    stored_load_is_summed(old self, off, own)
     totals_gain_one(off, before, own)
     totals_gain_one(off, @interrupts, chosen)
     squares_grow(off, before, @layout, own)
     squares_grow(off, @interrupts, @layout, chosen)
-    prove every core in 0..max_cores {
-      (old self).load_without(own, core) == off.totals(@layout, core)
-    }
   }
 
   if place == own { return false }

@@ -54,7 +54,8 @@ pub inline fn RouteTable.get(self, number: Int) -> Route? { try @routes.get(numb
 
 pub spec fn RouteTable.told_of(self, number: Int) -> Core? { try @told.get(number) }
 
-pub spec fn RouteTable.has_change(self, number: Int) -> Bool {
+// Whether there's a route with this number, and it isn't where the caller was told.
+pub spec fn RouteTable.has_moved(self, number: Int) -> Bool {
   @get(number) is some(route) and route.place != @told_of(number)
 }
 
@@ -105,7 +106,7 @@ pub fn RouteTable.fetch_change(edit self) -> RouteChange? {
   claim @routes == old @routes
 
   for number in @changes_start..@changes_end {
-    invariant every lower in 0..number { not @has_change(lower) }
+    invariant every lower in 0..number { not @has_moved(lower) }
 
     route = @get(number) else continue
     told = @told[number]

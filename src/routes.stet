@@ -20,10 +20,7 @@ pub spec fn Machine.route_room(self) -> Int { @routes.room() }
 // The place that add_route or fetch_route_change last gave for this number.
 pub spec fn Machine.told(self, number: Int) -> Core? { @routes.told_of(number) }
 
-// Whether there's a route with this number, and it isn't where the caller was told.
-pub spec fn Machine.has_moved(self, number: Int) -> Bool {
-  @route(number) is some(route) and route.place != @told(number)
-}
+pub spec fn Machine.has_moved(self, number: Int) -> Bool { @routes.has_moved(number) }
 
 spec fn Machine.has_any(self, cores: CoreSet) -> Bool {
   any core in 0..max_cores { cores.has(core) and @layout.cores.has(core) }
@@ -71,7 +68,7 @@ pub fn Machine.add_route(edit self, number: Int, allowed: CoreSet = CoreSet.all(
   claim if succeeds and result is some(chosen) {
     every core in 0..max_cores {
       if allowed.has(core) and @online.has(core) {
-        (old self).busyness(chosen) <= (old self).busyness(core)
+        ((old self).summed_load(chosen, none), chosen) <= ((old self).summed_load(core, none), core)
       }
     }
   }

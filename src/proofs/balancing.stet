@@ -1,39 +1,6 @@
-// Why balancing ends, and why its counts tell it which routes are misplaced.
+// Why balancing ends, and what it leaves alone.
 
 part of machine
-
-// The totals that an interrupt on this core would be compared by.
-spec fn InterruptCounts.totals(self, layout: Layout, core: Core) -> (Int, Int, Int, Int) {
-  (
-    @at(:core, core),
-    @total(layout.siblings_of(core)),
-    @total(layout.memory_group_of(core)),
-    @total(layout.cache_of(core)),
-  )
-}
-
-proof fn loads_are_totals(counts: InterruptCounts, layout: Layout) {
-  require counts.add_up(layout)
-  claim every core in 0..max_cores {
-    if layout.cores.has(core) {
-      counts.load(core) == counts.totals(layout, core)
-        and counts.total(CoreSet.only(core)) == counts.at(:core, core)
-    }
-  }
-}
-
-spec fn InterruptCounts.has_one_more(self, off: InterruptCounts, core: Core) -> Bool {
-  every other in 0..max_cores {
-    @at(:core, other) == off.at(:core, other) + Int(other == core)
-  }
-}
-
-proof fn totals_gain_one(off: InterruptCounts, on: InterruptCounts, core: Core) {
-  require on.has_one_more(off, core)
-  claim every cores: CoreSet { on.total(cores) == off.total(cores) + Int(cores.has(core)) } by {
-    total_changes(off, on, cores, core)
-  }
-}
 
 // The square of a set's total, at its first core, and 0 at its others.
 spec fn InterruptCounts.square_at(self, layout: Layout, level: Level, core: Int) -> Int {
