@@ -1,6 +1,6 @@
 // A set of cores in four words. Core n is bit n % 64 of word n / 64.
 
-part range_list, proofs/counting, proofs/parsing, proofs/printing
+part range_list, runs, proofs/counting, proofs/parsing, proofs/printing
 
 pub const max_cores = 256
 
@@ -245,28 +245,6 @@ pub inline fn CoreSet.first_around(self, start: Core) -> Core? {
   index = own + Int(above == 0) + Int(two == 0) + Int(three == 0) + Int(four == 0)
   whole = words[index]
   (64 * index + zeros_before_first(if above == 0 { whole } else { above })) % max_cores
-}
-
-pub type RunLength = Int where 1 <= it <= 64
-
-// How many cores in a row the set has, from one that's taken to be in it to the end of that word.
-internal inline fn CoreSet.run_length(self, first: Core) -> RunLength {
-  claim first % 64 + result <= 64
-  claim every core in 0..max_cores { not first < core < first + result or @has(core) }
-
-  proof ones_follow(@word(first / 64), first % 64)
-  1 + (~(@word(first / 64) >> (first % 64) >> 1)).trailing_zeros()
-}
-
-// That many cores in a row, as far as the end of the first one's word.
-pub inline fn run_of(first: Core, length: RunLength) -> CoreSet {
-  claim every core in 0..max_cores {
-    result.has(core) == (first <= core < first + length and core / 64 == first / 64)
-  }
-
-  ones = u64.max_value() >> (64 - length)
-  proof product_is_a_run(first, length)
-  from_words(index => CoreSet.only(first).word(index) *% ones)
 }
 
 // For a loop over the set's cores, lowest first.

@@ -170,14 +170,6 @@ spec fn CoreSet.piece(self, core: Core) -> [u8] {
   if @starts_run(core) { decimal(core) + ['-'] } else { [] }
 }
 
-spec fn CoreSet.starts_run(self, core: Core) -> Bool {
-  @has(core) and (core == 0 or not @has(core - 1))
-}
-
-spec fn CoreSet.ends_run(self, core: Core) -> Bool {
-  @has(core) and (core == max_cores - 1 or not @has(core + 1))
-}
-
 spec fn CoreSet.pieces_below(self, end: Int) -> [u8] {
   decreases end
 
@@ -302,22 +294,6 @@ fn has_digits_of_each_core(digits: [u32; max_cores]) -> Bool {
   true
 }
 
-// The cores that come just after the set's.
-inline fn CoreSet.shifted_up(self) -> CoreSet {
-  claim every core in 0..max_cores { result.has(core) == (core > 0 and @has(core - 1)) }
-
-  from_words(index => (@word(index) <<% 1) | (if index == 0 { 0 } else { @word(index - 1) >> 63 }))
-}
-
-// The cores that come just before the set's.
-inline fn CoreSet.shifted_down(self) -> CoreSet {
-  claim every core in 0..max_cores {
-    result.has(core) == (core < max_cores - 1 and @has(core + 1))
-  }
-
-  from_words(index => (@word(index) >> 1) | (if index == 3 { 0 } else { @word(index + 1) <<% 63 }))
-}
-
 fn CoreSet.plain_text(self) -> Text {
   claim terminates
   claim is_range_list(result)
@@ -387,30 +363,4 @@ inline fn send_number(core: Core, push: fn(Ascii), edit sent: Sent) {
   if core > 99 { send(Ascii('0' + core / 100), push, edit sent) }
   if core > 9 { send(Ascii('0' + core / 10 % 10), push, edit sent) }
   send(Ascii('0' + core % 10), push, edit sent)
-}
-
-// Removes the lowest run of consecutive cores, and returns its two ends.
-fn CoreSet.take_run(edit self) -> (Core, Core)? {
-  claim if result is some((first, last)) {
-    first <= last and every core in 0..max_cores {
-      if first <= core <= last {
-        (old self).has(core) and not @has(core)
-      } else {
-        @has(core) == (old self).has(core)
-      }
-    }
-  } else {
-    self == old self and @is_empty()
-  }
-
-  claim if result is some((first, last)) {
-    (old self).first() == some(first) and every core in 0..=last { not @has(core) }
-  }
-
-  claim if result is some((_, last)) { (old self).ends_run(last) }
-
-  first = try @first()
-  end = @complement().without(below(first)).first() else max_cores
-  self = @without(below(end))
-  (first, end - 1)
 }
