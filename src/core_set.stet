@@ -1,6 +1,8 @@
 // A set of cores in four words. Core n is bit n % 64 of word n / 64.
 
-part range_list, runs, proofs/counting, proofs/parsing, proofs/printing
+part runs
+part range_list/format, range_list/parse, range_list/print, range_list/digits, range_list/plain_text
+part proofs/counting, proofs/parsing, proofs/printing
 
 pub const max_cores = 256
 
