@@ -16,14 +16,14 @@ pub spec fn Machine.is_misplaced(self, number: Int) -> Bool {
 }
 
 // Balancing reaches the numbers in this order: up from where it starts, and then round from 0.
-spec fn Machine.turn_of(self, number: Int) -> Int {
+spec fn Machine.scan_position(self, number: Int) -> Int {
   if number < @balance_start { number + @route_room() } else { number }
 }
 
 // Whether this is the first misplaced route in that order.
 spec fn Machine.is_next_misplaced(self, number: Int) -> Bool {
   @is_misplaced(number) and every other in 0..@route_room() {
-    if @turn_of(other) < @turn_of(number) { not @is_misplaced(other) }
+    if @scan_position(other) < @scan_position(number) { not @is_misplaced(other) }
   }
 }
 
@@ -52,7 +52,12 @@ pub simd fn Machine.balance_routes(edit self, limit: MoveLimit = Int.max_value()
   }
 
   // A step of one moves just the next misplaced route, and the step after it starts above that.
-  claim if limit == 1 and result == 1 { @is_step_from(old self, @balance_start - 1) }
+  claim if limit == 1 and result == 1 {
+    any moved in 0..@route_room() {
+      @is_step_from(old self, moved) and @balance_start == moved + 1
+    }
+  }
+
   claim if result < limit { @balance_start == 0 }
   claim if limit == 0 { identical(self, old self) }
 
@@ -64,7 +69,13 @@ pub simd fn Machine.balance_routes(edit self, limit: MoveLimit = Int.max_value()
     // Only places change, within the limit.
     invariant 0 <= moves <= limit and @is_rebalanced_from(old self, moves)
 
-    if not @move_next_misplaced() { break }
+    moved = @move_next_misplaced() else {
+      // The job is finished, so the next call begins a new one.
+      @balance_start = 0
+      break
+    }
+
+    @balance_start = moved + 1
     moves += 1
   }
 
@@ -77,34 +88,30 @@ spec fn Machine.is_step_from(self, before: Machine, number: Int) -> Bool {
     and every other: Int { (@route(other) != before.route(other)) == (other == number) }
 }
 
-// Moves the next misplaced route, and leaves balancing to start just above it. If there's none, it
-// returns false, and balancing will start from the lowest number.
-inline fn Machine.move_next_misplaced(edit self) -> Bool {
-  claim @is_rebalanced_from(old self, Int(result))
-  claim if result {
-    @is_step_from(old self, @balance_start - 1) and @unevenness() < (old self).unevenness()
+// Moves the first misplaced route from where balancing starts, and returns its number. It returns
+// none if no route is misplaced.
+inline fn Machine.move_next_misplaced(edit self) -> Int? {
+  claim @is_rebalanced_from(old self, Int(result is not none))
+  claim if result is some(moved) {
+    @is_step_from(old self, moved) and @unevenness() < (old self).unevenness()
   } else {
-    @balance_start == 0 and every number: Int { not @is_misplaced(number) }
+    every number: Int { not @is_misplaced(number) }
   }
 
-  start = replace(edit @balance_start, 0)
-  if @routes.is_empty() { return false }
+  if @routes.is_empty() { return none }
 
-  room = @routes.room()
-  for turn in start..start + room {
+  (start, room) = (@balance_start, @routes.room())
+  for position in start..start + room {
     invariant @is_rebalanced_from(old self, 0) and @unevenness() == (old self).unevenness()
-    invariant @balance_start == 0 and every done in 0..room {
-      if (old self).turn_of(done) < turn { not @is_misplaced(done) }
+    invariant every done in 0..room {
+      if @scan_position(done) < position { not @is_misplaced(done) }
     }
 
-    number = if turn < room { turn } else { turn - room }
-    if @move_if_misplaced(number) {
-      @balance_start = number + 1
-      return true
-    }
+    number = if position < room { position } else { position - room }
+    if @move_if_misplaced(number) { return number }
   }
 
-  false
+  none
 }
 
 // The route is taken off, and goes back to its own core unless another is strictly quieter. It

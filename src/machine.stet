@@ -44,9 +44,7 @@ pub type Machine {
   claim every method { @route_room() == (old self).route_room() }
   // Only balancing changes where balancing starts.
   claim @balance_start <= @routes.room()
-  claim every method except [balance_routes, move_next_misplaced] {
-    @balance_start == old @balance_start
-  }
+  claim every method except [balance_routes] { @balance_start == old @balance_start }
 
 pub data NoSuchCore { core: Core }
 

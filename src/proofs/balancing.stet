@@ -98,10 +98,7 @@ proof fn level_grows(
 spec fn Machine.is_rebalanced_from(self, start: Machine, moves: Int) -> Bool {
   identical(@layout, start.layout)
     and @online == start.online
-    and @route_room() == start.route_room()
-    and (every number: Int { @route(number)?.allowed == start.route(number)?.allowed })
-    and (every number: Int { @told(number) == start.told(number) })
-    and (every core in 0..max_cores { @unnamed_on(core) == start.unnamed_on(core) })
+    and only_places_differ(start.routes, start.interrupts, @routes, @interrupts)
     and if moves == 0 {
       identical(@routes, start.routes)
         and every number: Int { @is_misplaced(number) == start.is_misplaced(number) }
