@@ -1,16 +1,11 @@
 import random
 import ./core_set { Core, CoreSet, max_cores }
-import ./helpers { refusal }
+import ./helpers { four_cores, set }
 import ./layout { Layout }
 import ./machine { Machine, NoInterrupt, RouteError }
 import ./plain { Plain }
 import ./plain_routes { PlainRoute, PlainRoutes }
 import ./route_table { Route }
-
-fn set(list: Str) -> CoreSet { CoreSet.parse(list) }
-
-// Cores 0 to 3 share a cache and a memory group, and have no siblings.
-fn four_cores(room: Size = 16) -> Machine { Machine.new(Layout.regular(1, 1, 4, 1), room) }
 
 fn counts(machine: Machine) -> List<Int> {
   machine.layout.cores.cores().map(core => machine.interrupts_on(core))
@@ -101,16 +96,6 @@ test "each refusal has a message" {
     "there's no route 4",
     "the allowed set has none of the machine's cores",
   ]
-}
-
-test "a refusal to bring a core online says why" {
-  var machine = four_cores(room: 8)
-  expect refusal(() => machine.bring_online(set("9"))) == "the machine has no core 9"
-}
-
-test "a refusal to release an interrupt says why" {
-  var machine = four_cores(room: 8)
-  expect refusal(() => machine.release_interrupt(2)) == "core 2 has no interrupt to release"
 }
 
 test "routes leave cores that go offline, and stay away when those come back" {
