@@ -3,27 +3,27 @@ import ./helpers { refusal }
 
 fn sets(lists: Str) -> List<CoreSet> { lists.words().map(list => CoreSet.parse(list)) }
 
-fn layout(siblings: Str, caches: Str, memory_groups: Str) -> Layout {
+fn layout_of(siblings: Str, caches: Str, memory_groups: Str) -> Layout {
   Layout.new(sets(siblings), sets(caches), sets(memory_groups))
 }
 
 test "a regular layout numbers its cores in order" {
-  machine = Layout.regular(2, 2, 3, 2)
-  expect "{machine.cores}" == "0-23" and "{machine.siblings_of(9)}" == "8-9"
-  expect "{machine.cache_of(9)}" == "6-11" and "{machine.memory_group_of(9)}" == "0-11"
-  expect [9, 8, 6, 0, 12].map(core => machine.distance(9, core)) == Distance.all
+  layout = Layout.regular(2, 2, 3, 2)
+  expect "{layout.cores}" == "0-23" and "{layout.siblings_of(9)}" == "8-9"
+  expect "{layout.cache_of(9)}" == "6-11" and "{layout.memory_group_of(9)}" == "0-11"
+  expect [9, 8, 6, 0, 12].map(core => layout.distance(9, core)) == Distance.all
 }
 
 type Count = Int where 1 <= it <= 4
 
 test "a regular layout's sets are equal blocks of cores" (counts: (Count, Count, Count, Count)) {
   (groups, caches, physical, siblings) = counts
-  machine = Layout.regular(groups, caches, physical, siblings)
-  expect machine.cores == block_around(0, groups * caches * physical * siblings)
-  for core in machine.cores.cores() {
-    expect machine.siblings_of(core) == block_around(core, siblings)
-    expect machine.cache_of(core) == block_around(core, physical * siblings)
-    expect machine.memory_group_of(core) == block_around(core, caches * physical * siblings)
+  layout = Layout.regular(groups, caches, physical, siblings)
+  expect layout.cores == block_around(0, groups * caches * physical * siblings)
+  for core in layout.cores.cores() {
+    expect layout.siblings_of(core) == block_around(core, siblings)
+    expect layout.cache_of(core) == block_around(core, physical * siblings)
+    expect layout.memory_group_of(core) == block_around(core, caches * physical * siblings)
   }
 }
 
@@ -59,45 +59,45 @@ test "a regular layout is refused for the true reason, whatever the order of its
 }
 
 test "a layout can have gaps, distant siblings and cores with no sibling" {
-  machine = layout("0,128 1,129", "0-1,128-129 200-203", "0-1,128-129,200-203")
-  expect "{machine.cores}" == "0-1,128-129,200-203" and "{machine.siblings_of(200)}" == "200"
-  expect machine.distance(0, 128) == :sibling and machine.distance(0, 1) == :cache
-  expect machine.distance(0, 200) == :memory_group and machine.distance(0, 2) == :remote
+  layout = layout_of("0,128 1,129", "0-1,128-129 200-203", "0-1,128-129,200-203")
+  expect "{layout.cores}" == "0-1,128-129,200-203" and "{layout.siblings_of(200)}" == "200"
+  expect layout.distance(0, 128) == :sibling and layout.distance(0, 1) == :cache
+  expect layout.distance(0, 200) == :memory_group and layout.distance(0, 2) == :remote
 }
 
 test "every core may have a set of its own, among any number of empty ones" {
   count = each(255, 256)
   var caches = List.filled(300, CoreSet.empty())
   for core in reverse 0..count { caches.push(CoreSet.only(core)) }
-  machine = Layout.new([], caches, [CoreSet.range(0, count - 1)])
+  layout = Layout.new([], caches, [CoreSet.range(0, count - 1)])
   for core in 0..max_cores {
-    expect machine.cache_of(core) == CoreSet.only(core)
-    expect machine.siblings_of(core) == CoreSet.only(core)
+    expect layout.cache_of(core) == CoreSet.only(core)
+    expect layout.siblings_of(core) == CoreSet.only(core)
   }
 }
 
 test "a cache may span memory groups" {
-  expect layout("", "0-3", "0-1 2-3").distance(0, 3) == :cache
+  expect layout_of("", "0-3", "0-1 2-3").distance(0, 3) == :cache
 }
 
 test "a layout that contradicts itself is refused" {
-  expect layout("", "", "") fails :no_cores
-  expect layout("0-1 1-2", "0-3", "0-3") fails :listed_twice(1)
-  expect layout("", "0-2 2-3", "0-3") fails :listed_twice(2)
-  expect layout("", "0-3", "0-3 3") fails :listed_twice(3)
-  expect layout("", "0-2", "0-3") fails :no_cache(3)
-  expect layout("3-4", "0-3", "0-3") fails :no_cache(4)
-  expect layout("", "0-3", "1-3") fails :no_memory_group(0)
-  expect layout("1-2", "0-1 2-3", "0-3") fails :split_siblings(1)
-  expect layout("1-2", "0-3", "0-1 2-3") fails :split_siblings(1)
+  expect layout_of("", "", "") fails :no_cores
+  expect layout_of("0-1 1-2", "0-3", "0-3") fails :listed_twice(1)
+  expect layout_of("", "0-2 2-3", "0-3") fails :listed_twice(2)
+  expect layout_of("", "0-3", "0-3 3") fails :listed_twice(3)
+  expect layout_of("", "0-2", "0-3") fails :no_cache(3)
+  expect layout_of("3-4", "0-3", "0-3") fails :no_cache(4)
+  expect layout_of("", "0-3", "1-3") fails :no_memory_group(0)
+  expect layout_of("1-2", "0-1 2-3", "0-3") fails :split_siblings(1)
+  expect layout_of("1-2", "0-3", "0-1 2-3") fails :split_siblings(1)
 }
 
 test "a refused layout says why" {
   expect refusal(() => Layout.new([], [], [])) == "the layout has no cores"
   expect refusal(() => Layout.regular(1, 1, 257, 1)) == "the layout has more than 256 cores"
-  expect refusal(() => layout("", "0-2 2-3", "0-3")) == "core 2 is in two sets of the same list"
-  expect refusal(() => layout("", "0-2", "0-3")) == "core 3 isn't in any cache"
-  expect refusal(() => layout("", "0-3", "1-3")) == "core 0 isn't in any memory group"
-  expect refusal(() => layout("1-2", "0-1 2-3", "0-3"))
+  expect refusal(() => layout_of("", "0-2 2-3", "0-3")) == "core 2 is in two sets of the same list"
+  expect refusal(() => layout_of("", "0-2", "0-3")) == "core 3 isn't in any cache"
+  expect refusal(() => layout_of("", "0-3", "1-3")) == "core 0 isn't in any memory group"
+  expect refusal(() => layout_of("1-2", "0-1 2-3", "0-3"))
     == "core 1's siblings don't all share its cache and memory group"
 }
