@@ -300,7 +300,7 @@ The compiler also checks that choosing, remapping, parsing, `write`, hotplug and
 never allocate.
 
 ## What's only tested
-- **That choosing never goes through the cores one by one.** test/work.py counts the work of each
+- **That choosing never goes through the cores one by one.** test/choosing_work.py counts the work of each
   call, on six layouts with sparse and dense sets, and fails if there's room in it for such a loop.
   `remap` is only counted where it loses one core or one whole cache, and the calls on routes where
   there's one route or none.
@@ -308,8 +308,8 @@ never allocate.
   this page, and checks them on every regular layout and 2,000 others.
 - Which core a route gets when it's placed again, and the order in which the routes are taken by
   hotplug, or by a call to balance that makes several moves.
-- That balancing in steps makes the same moves as one call. test/steps.py checks that it does at
-  most a tenth more work.
+- That balancing in steps makes the same moves as one call. test/balancing_work.py checks that it
+  does at most a tenth more work.
 - That each level of a regular machine stays within one interrupt of even, over a long run of
   interrupts that may go anywhere and aren't released. The proof is about where each one goes.
 - That `IdleCores` keeps the wholly idle physical cores. The demo has a copy of it, which is tested.

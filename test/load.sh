@@ -1,6 +1,6 @@
 #!/bin/sh
-# Runs the ticket's load through an optimized build, which is the only test of the vector code as
-# the processor runs it. The checksums are those of the package before it was tuned.
+# Runs the busy kernel of bench/load.stet in an optimized build, to test the vector code as the
+# processor runs it. Each checksum covers every answer, so no tuning may change one.
 set -eu
 
 folder=$(mktemp -d)

@@ -68,8 +68,9 @@ def irregular(rng):
 # Returns what heap.c prints for each of these lines.
 def measure(lines, flags):
     with tempfile.TemporaryDirectory() as out:
-        subprocess.check_call(["stet", "build", "bench/heap.stet", "--lib", "c", *flags, "-o", out])
-        sources = ["bench/heap.c", f"{out}/heap_rt.c", f"{out}/libheap.a"]
+        library = "test/programs/heap.stet"
+        subprocess.check_call(["stet", "build", library, "--lib", "c", *flags, "-o", out])
+        sources = ["test/programs/heap.c", f"{out}/heap_rt.c", f"{out}/libheap.a"]
         subprocess.check_call(["cc", "-iquote", out, *sources, "-pthread", "-o", f"{out}/heap"])
         printed = subprocess.check_output(f"{out}/heap", input="\n".join(lines), text=True)
 
