@@ -1,11 +1,11 @@
 #!/usr/bin/env python3
 # Checks that balancing in steps does about as much work in all as one call without a limit, as
-# `stet eval --cost` counts it. The count is the same on every run, however busy the host is.
+# `stet eval --cost` counts it.
 
 import itertools
-import json
-import subprocess
 import sys
+
+from cost import cost_by_case
 
 ROUTES = 300
 
@@ -28,7 +28,8 @@ LIMITS = [1, 2, 7]
 
 # Returns the work of building each machine and then doing this.
 def work_by_case(allowed, then):
-    line = "; ".join([
+    return cost_by_case(
+        "work",
         f"layout = each({', '.join(LAYOUTS)})",
         f"gap = each({', '.join(GAPS)})",
         f"var machine = Machine.new(layout, gap * {ROUTES})",
@@ -36,11 +37,7 @@ def work_by_case(allowed, then):
         f"for number in 0..{ROUTES} {{ _ = machine.add_route(gap * number, {allowed}) }}",
         "machine.bring_online(machine.layout.cores)",
         then,
-    ])
-    command = ["stet", "eval", "coresets.stet", "--cost", "--json", line]
-    [report] = json.loads(subprocess.check_output(command))["lines"]
-    assert all(run["ending"] == "finished" for run in report["cases"]), report
-    return {tuple(run["choices"]): run["work"] for run in report["cases"]}
+    )
 
 
 problems = []

@@ -1,12 +1,11 @@
 #!/usr/bin/env python3
 # Checks that choosing never goes through the cores one by one. Such a loop would give the same
-# answers, so this limits the work that each call does, as `stet eval --cost` counts it. The count
-# is the same on every run, however busy the host is.
+# answers, so this limits the work that each call does, as `stet eval --cost` counts it.
 
 import itertools
-import json
-import subprocess
 import sys
+
+from cost import cost_by_case
 
 REPEATS = 20
 
@@ -85,7 +84,8 @@ EMPTY_ROOM_LIMITS = {
 # Returns the work of one call, for each layout, source and set. Each case also runs with no calls,
 # so that building its machine isn't counted.
 def work_by_case(call, room=0, setup=()):
-    line = "; ".join([
+    work = cost_by_case(
+        "work",
         "(all, low, high) = (CoreSet.all(), CoreSet.range(0, 127), CoreSet.range(128, 255))",
         f"var machine = Machine.new(each({', '.join(LAYOUTS)}), {room})",
         "last = machine.online.count() - 1",
@@ -94,11 +94,7 @@ def work_by_case(call, room=0, setup=()):
         f"set = each({', '.join(SETS)})",
         *setup,
         f"for _ in 0..each(0, {REPEATS}) {{ {call} }}",
-    ])
-    command = ["stet", "eval", "coresets.stet", "--cost", "--json", line]
-    [report] = json.loads(subprocess.check_output(command))["lines"]
-    work = {tuple(run["choices"]): run["work"] for run in report["cases"]}
-    assert all(run["ending"] == "finished" for run in report["cases"]), report
+    )
 
     return {
         case: (work[(*case, str(REPEATS))] - work[(*case, "0")]) // REPEATS

@@ -2,12 +2,13 @@
 # Checks that building a layout and a machine takes no more memory than README.md says to allow. The
 # figures are read from README.md, since that's what a kernel's heap is sized by.
 
-import json
 import random
 import re
 import subprocess
 import sys
 import tempfile
+
+from cost import cost_by_case
 
 README = " ".join(open("README.md").read().split())
 
@@ -80,9 +81,8 @@ def measure(lines, flags):
 # Tests lay out their values in a way of their own, which `stet eval` shares.
 def heap_in_a_test(room):
     line = f"_ = Machine.new(Layout.regular(4, 4, 8, 2), {room})"
-    command = ["stet", "eval", "coresets.stet", "--cost", "--json", line]
-    [report] = json.loads(subprocess.check_output(command))["lines"]
-    return report["cases"][0]["peak_bytes"]
+    [heap] = cost_by_case("peak_bytes", line).values()
+    return heap
 
 
 # The most that was taken, of each allowance that was exceeded.
