@@ -1,5 +1,5 @@
-# Measures Stet code with `stet eval --cost`, for the scripts in this folder. The counts are the same
-# on every run, however busy the host is.
+# Measures Stet code with `stet eval --cost`, for the scripts in this folder. The counts are the
+# same on every run, however busy the host is.
 
 import json
 import subprocess
