@@ -5,7 +5,7 @@ set -eu
 
 folder=$(mktemp -d)
 trap 'rm -rf "$folder"' EXIT
-stet build test/programs/balance_in_steps.stet -o "$folder/balance_in_steps"
+stet build test_programs/balance_in_steps.stet -o "$folder/balance_in_steps"
 
 # Of 10,000 routes on one core of 256, all but 40 move.
 steps=$("$folder/balance_in_steps" 10000)

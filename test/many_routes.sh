@@ -4,5 +4,5 @@ set -eu
 
 folder=$(mktemp -d)
 trap 'rm -rf "$folder"' EXIT
-stet build test/programs/many_routes.stet -o "$folder/many_routes"
+stet build test_programs/many_routes.stet -o "$folder/many_routes"
 "$folder/many_routes" 100000

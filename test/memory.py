@@ -69,9 +69,9 @@ def irregular(rng):
 # Returns what heap.c prints for each of these lines.
 def measure(lines, flags):
     with tempfile.TemporaryDirectory() as out:
-        library = "test/programs/heap.stet"
+        library = "test_programs/heap.stet"
         subprocess.check_call(["stet", "build", library, "--lib", "c", *flags, "-o", out])
-        sources = ["test/programs/heap.c", f"{out}/heap_rt.c", f"{out}/libheap.a"]
+        sources = ["test_programs/heap.c", f"{out}/heap_rt.c", f"{out}/libheap.a"]
         subprocess.check_call(["cc", "-iquote", out, *sources, "-pthread", "-o", f"{out}/heap"])
         printed = subprocess.check_output(f"{out}/heap", input="\n".join(lines), text=True)
 

@@ -1,7 +1,7 @@
 // Plays a kernel with many routes on 256 cores. It keeps its own record of what it's told, and
 // panics if that or a core's count is ever wrong. It logs the time of its slowest balancing.
 //
-// Usage: many_routes ROUTES
+// test/many_routes.sh runs it. Usage: many_routes ROUTES
 
 import coresets { Core, CoreSet, Layout, Machine, max_cores }
 import random

@@ -2,7 +2,7 @@
 // panics if they end up in different places. It prints how many calls moved one, and logs the
 // times.
 //
-// Usage: balance_in_steps ROUTES
+// test/balance_in_steps.sh runs it. Usage: balance_in_steps ROUTES
 
 import coresets { CoreSet, Layout, Machine }
 
