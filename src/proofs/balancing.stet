@@ -32,10 +32,6 @@ spec fn Machine.unevenness(self) -> (Int, Int, Int, Int) {
   )
 }
 
-proof fn level_is_shared(layout: Layout, level: Level, a: Core, b: Core) {
-  claim level.around(layout, a).has(b) == (level.around(layout, a) == level.around(layout, b))
-}
-
 proof fn square_grows(
   off: InterruptCounts,
   on: InterruptCounts,
@@ -52,7 +48,7 @@ proof fn square_grows(
     == if cores.first() == at { 2 * off.total(cores) + 1 } else { 0 }
 
   total_changes(off, on, level.around(layout, at), core)
-  level_is_shared(layout, level, core, at)
+  level_is_mutual(layout, level, core, at)
 }
 
 proof fn squares_grow(off: InterruptCounts, on: InterruptCounts, layout: Layout, core: Core) {

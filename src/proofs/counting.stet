@@ -45,14 +45,6 @@ pub proof fn same_cores_are_equal(a: CoreSet, b: CoreSet) {
   claim a == b
 }
 
-pub proof fn subset_is_no_larger(subset: CoreSet, set: CoreSet) {
-  require set.has_all(subset)
-  claim subset.count() <= set.count()
-
-  set_splits(set, subset)
-  same_cores_are_equal(set.intersection(subset), subset)
-}
-
 pub proof fn lowest_bit_is_first(word: u64) {
   spec lowest = word.trailing_zeros()
   claim 0 <= lowest <= 64 and (lowest == 64) == (word == 0)

@@ -163,12 +163,3 @@ pub proof fn listing_reads_back(set: CoreSet, list: [u8]) {
   rest_is_named(set, [], 0)
   same_cores_are_equal(CoreSet.parse(list), set)
 }
-
-// The round trip, for the plain printer and parser that the quick ones are the same as.
-pub fn plainly_reads_back(set: CoreSet) -> Bool {
-  claim succeeds and result
-
-  parsed = plain_parse(set.plain_text())
-  proof same_cores_are_equal(parsed, set)
-  parsed == set
-}

@@ -133,7 +133,9 @@ proof fn change_adds_up(
   }
 }
 
+// One core is in another's set exactly when they have the same set, so it goes both ways.
 proof fn level_is_mutual(layout: Layout, level: Level, a: Core, b: Core) {
+  claim level.around(layout, a).has(b) == (level.around(layout, a) == level.around(layout, b))
   claim level.around(layout, a).has(b) == level.around(layout, b).has(a)
 }
 
