@@ -39,6 +39,8 @@ These are the ones that neither SPEC.md nor README.md gives.
 - A route's allowed set may include cores that the machine doesn't have.
 - If both a route's number and its set are wrong, the failure is about the number.
 - A route that moves twice in one call to balance counts as two moves.
+- After a call without a limit, balancing starts from 0. After one that reached its limit, it starts
+  just above the last route moved even if that route has been removed.
 - A route that moved and came back isn't fetched as a change, and nor is a removed one.
 - `remap` drops numbers that the machine doesn't have. It doesn't remember the original set, so keep
   that if you want it back when the cores return.
